@@ -1,0 +1,14 @@
+# Notes
+
+## Open questions
+- **Which gating modes are there?** SPEC.md names none. There are three: ungated, level-gated and dialogue-gated.
+- **Should named profiles ship with the package?** SPEC.md gives no destination's numbers, and a wrong or outdated one would pass bad files. So none ship, and callers write their own.
+- **What if the sample peak is over the ceiling and the true peak isn't?** A sound meter can't report that. SPEC.md lets a sample peak count only in place of a missing true peak, so the true peak decides, and the file can pass.
+
+## Rules that must always hold
+1. A loudness passes exactly when it's at least the target minus the lower tolerance, and at most the target plus the upper one.
+2. A measurement made with another gating mode than the spec's never passes, whatever its numbers.
+3. A file whose true peak is over the ceiling never passes.
+4. A measurement with no true peak fails, unless I opted in to having its sample peak judged.
+5. A verdict that relied on a sample peak is always marked as such.
+6. A verdict lists every failed item and how far over or under it was, and a passing verdict lists none.
