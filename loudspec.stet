@@ -24,11 +24,12 @@ pub data Spec {
   target: Level,
   tolerance_below: Tolerance,
   tolerance_above: Tolerance,
+  true_peak_ceiling: Level,
   gating: Gating,
 }
 
-// What a meter reported for one file.
-pub data Measurement { loudness: Level, gating: Gating }
+// What a meter reported for one file. A peak is none if the meter didn't measure it.
+pub data Measurement { loudness: Level, gating: Gating, true_peak: Level? = none }
 
 // An item that failed. Each `by` is the distance past the limit, and not from the target, so it's
 // the smallest change that would make the item pass.
@@ -36,6 +37,8 @@ pub type Failure =
   | wrong_gating(required: Gating, measured: Gating)
   | too_quiet(by: Lu)
   | too_loud(by: Lu)
+  | true_peak_over(by: Lu)
+  | no_true_peak
 
 // Only this module can make or change a verdict.
 pub type Verdict { pub readonly failures: List<Failure> }
@@ -48,7 +51,8 @@ pub fn Verdict.passes(self) -> Bool {
   @failures.is_empty()
 }
 
-// Judges every item of a measurement, and lists those that fail.
+// Judges every item of a measurement, and lists those that fail. A measurement with no true peak
+// fails.
 pub fn judge(spec: Spec, measurement: Measurement) -> Verdict {
   claim every failure: Failure {
     result.failures.count(listed => listed == failure)
@@ -58,6 +62,7 @@ pub fn judge(spec: Spec, measurement: Measurement) -> Verdict {
   var failures = List<Failure>()
   if gating_failure(spec, measurement.gating) is some(failure) { failures.push(failure) }
   if loudness_failure(spec, measurement.loudness) is some(failure) { failures.push(failure) }
+  if peak_failure(spec, measurement.true_peak) is some(failure) { failures.push(failure) }
   Verdict { failures }
 }
 
@@ -73,6 +78,12 @@ fn loudness_failure(spec: Spec, loudness: Level) -> Failure? {
   none
 }
 
+fn peak_failure(spec: Spec, true_peak: Level?) -> Failure? {
+  peak = true_peak else return :no_true_peak
+  ceiling = spec.true_peak_ceiling
+  if peak > ceiling { :true_peak_over(by: peak - ceiling) } else { none }
+}
+
 // Whether a failure is a true statement about a measurement. This is what the claims above hold the
 // code to, so it mustn't share anything with that code.
 spec fn applies(failure: Failure, spec: Spec, measurement: Measurement) -> Bool {
@@ -81,5 +92,8 @@ spec fn applies(failure: Failure, spec: Spec, measurement: Measurement) -> Bool 
       required == spec.gating and measured == measurement.gating and required != measured
     :too_quiet(by) => by > 0 and measurement.loudness + by == spec.target - spec.tolerance_below
     :too_loud(by) => by > 0 and measurement.loudness - by == spec.target + spec.tolerance_above
+    :true_peak_over(by) =>
+      by > 0 and measurement.true_peak is some(peak) and peak - by == spec.true_peak_ceiling
+    :no_true_peak => measurement.true_peak is none
   }
 }

@@ -3,10 +3,11 @@ const broadcast = Spec {
   target: -23.0,
   tolerance_below: 1.0,
   tolerance_above: 0.5,
+  true_peak_ceiling: -1.0,
   gating: :level_gated,
 }
 
-const on_target = Measurement { loudness: -23.0, gating: :level_gated }
+const on_target = Measurement { loudness: -23.0, gating: :level_gated, true_peak: -3.0 }
 
 fn failures_at(loudness: Level, profile: Spec = broadcast) -> List<Failure> {
   judge(profile, Measurement { ..on_target, loudness }).failures
@@ -43,6 +44,26 @@ test "only the spec's own gating mode passes" {
   }
 }
 
+test "a true peak may reach the ceiling, but not go over it" {
+  expect judge(broadcast, Measurement { ..on_target, true_peak: -1.0 }).passes()
+  expect judge(broadcast, Measurement { ..on_target, true_peak: -0.9 }).failures
+    == [:true_peak_over(by: 0.1)]
+}
+
+test "a measurement with no true peak fails" {
+  verdict = judge(broadcast, Measurement { ..on_target, true_peak: none })
+  expect not verdict.passes() and verdict.failures == [:no_true_peak]
+}
+
+test "every failed item is listed: gating, then loudness, then peak" {
+  verdict = judge(broadcast, Measurement { loudness: -14.0, gating: :ungated, true_peak: 0.4 })
+  expect verdict.failures == [
+    :wrong_gating(required: :level_gated, measured: :ungated),
+    :too_loud(by: 8.5),
+    :true_peak_over(by: 1.4),
+  ]
+}
+
 test "levels at opposite ends of the range are judged exactly" {
   top: Level = 100_000_000_000_000_000
   bottom: Level = -100_000_000_000_000_000
@@ -50,4 +71,8 @@ test "levels at opposite ends of the range are judged exactly" {
     == [:too_loud(by: 199_999_999_999_999_999.5)]
   expect failures_at(bottom, Spec { ..broadcast, target: top })
     == [:too_quiet(by: 199_999_999_999_999_999.0)]
+
+  lowest_ceiling = Spec { ..broadcast, true_peak_ceiling: bottom }
+  expect judge(lowest_ceiling, Measurement { ..on_target, true_peak: top }).failures
+    == [:true_peak_over(by: 200_000_000_000_000_000)]
 }
