@@ -29,7 +29,12 @@ pub data Spec {
 }
 
 // What a meter reported for one file. A peak is none if the meter didn't measure it.
-pub data Measurement { loudness: Level, gating: Gating, true_peak: Level? = none }
+pub data Measurement {
+  loudness: Level,
+  gating: Gating,
+  true_peak: Level? = none,
+  sample_peak: Level? = none,
+}
 
 // An item that failed. Each `by` is the distance past the limit, and not from the target, so it's
 // the smallest change that would make the item pass.
@@ -38,10 +43,15 @@ pub type Failure =
   | too_quiet(by: Lu)
   | too_loud(by: Lu)
   | true_peak_over(by: Lu)
+  | sample_peak_over(by: Lu)
   | no_true_peak
 
-// Only this module can make or change a verdict.
-pub type Verdict { pub readonly failures: List<Failure> }
+// Only this module can make or change a verdict, so a caller can't drop a failure or the mark.
+pub type Verdict {
+  pub readonly failures: List<Failure>,
+  // The sample peak was judged in place of a missing true peak, whether it passed or failed.
+  pub readonly used_sample_peak: Bool,
+}
 
 Verdict is Equal
 
@@ -52,18 +62,47 @@ pub fn Verdict.passes(self) -> Bool {
 }
 
 // Judges every item of a measurement, and lists those that fail. A measurement with no true peak
-// fails.
+// fails, whatever its sample peak is.
 pub fn judge(spec: Spec, measurement: Measurement) -> Verdict {
-  claim every failure: Failure {
-    result.failures.count(listed => listed == failure)
-      == if applies(failure, spec, measurement) { 1 } else { 0 }
+  claim not result.used_sample_peak
+  claim lists_every_failure(result, spec, measurement)
+
+  verdict_for(
+    spec,
+    measurement,
+    true_peak_failure(spec, measurement.true_peak),
+    used_sample_peak: false,
+  )
+}
+
+// Like `judge`, but if there's a sample peak and no true peak, it holds the sample peak to the
+// ceiling, and the verdict says that it did.
+pub restricted fn judge_allowing_sample_peak(spec: Spec, measurement: Measurement) -> Verdict {
+  weakens "A file with no true-peak reading can pass, though it may go over the ceiling between samples."
+
+  claim result.used_sample_peak
+    == (measurement.true_peak is none and measurement.sample_peak is not none)
+  claim lists_every_failure(result, spec, measurement)
+
+  if measurement.true_peak is none and measurement.sample_peak is some(peak) {
+    return verdict_for(spec, measurement, sample_peak_failure(spec, peak), used_sample_peak: true)
   }
 
+  judge(spec, measurement)
+}
+
+// This has to stay private, or an importer could get around a ban on the opt-in.
+fn verdict_for(
+  spec: Spec,
+  measurement: Measurement,
+  peak_failure: Failure?,
+  used_sample_peak: Bool,
+) -> Verdict {
   var failures = List<Failure>()
   if gating_failure(spec, measurement.gating) is some(failure) { failures.push(failure) }
   if loudness_failure(spec, measurement.loudness) is some(failure) { failures.push(failure) }
-  if peak_failure(spec, measurement.true_peak) is some(failure) { failures.push(failure) }
-  Verdict { failures }
+  if peak_failure is some(failure) { failures.push(failure) }
+  Verdict { failures, used_sample_peak }
 }
 
 fn gating_failure(spec: Spec, measured: Gating) -> Failure? {
@@ -78,15 +117,34 @@ fn loudness_failure(spec: Spec, loudness: Level) -> Failure? {
   none
 }
 
-fn peak_failure(spec: Spec, true_peak: Level?) -> Failure? {
+fn true_peak_failure(spec: Spec, true_peak: Level?) -> Failure? {
   peak = true_peak else return :no_true_peak
   ceiling = spec.true_peak_ceiling
   if peak > ceiling { :true_peak_over(by: peak - ceiling) } else { none }
 }
 
-// Whether a failure is a true statement about a measurement. This is what the claims above hold the
-// code to, so it mustn't share anything with that code.
-spec fn applies(failure: Failure, spec: Spec, measurement: Measurement) -> Bool {
+fn sample_peak_failure(spec: Spec, peak: Level) -> Failure? {
+  ceiling = spec.true_peak_ceiling
+  if peak > ceiling { :sample_peak_over(by: peak - ceiling) } else { none }
+}
+
+// The claims above hold the code to these definitions, so they mustn't share anything with it.
+
+// Each failure that applies is listed once, and no other is listed.
+spec fn lists_every_failure(verdict: Verdict, spec: Spec, measurement: Measurement) -> Bool {
+  every failure: Failure {
+    verdict.failures.count(listed => listed == failure)
+      == if applies(failure, spec, measurement, verdict.used_sample_peak) { 1 } else { 0 }
+  }
+}
+
+// Whether a failure, with its amount, is a true statement about a measurement.
+spec fn applies(
+  failure: Failure,
+  spec: Spec,
+  measurement: Measurement,
+  used_sample_peak: Bool,
+) -> Bool {
   match failure {
     :wrong_gating(required, measured) =>
       required == spec.gating and measured == measurement.gating and required != measured
@@ -94,6 +152,10 @@ spec fn applies(failure: Failure, spec: Spec, measurement: Measurement) -> Bool 
     :too_loud(by) => by > 0 and measurement.loudness - by == spec.target + spec.tolerance_above
     :true_peak_over(by) =>
       by > 0 and measurement.true_peak is some(peak) and peak - by == spec.true_peak_ceiling
-    :no_true_peak => measurement.true_peak is none
+    :sample_peak_over(by) => used_sample_peak
+      and by > 0
+      and measurement.sample_peak is some(peak)
+      and peak - by == spec.true_peak_ceiling
+    :no_true_peak => measurement.true_peak is none and not used_sample_peak
   }
 }

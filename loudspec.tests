@@ -64,6 +64,42 @@ test "every failed item is listed: gating, then loudness, then peak" {
   ]
 }
 
+test "without the opt-in, a sample peak is never judged" (sample_peak: Level) {
+  verdict = judge(broadcast, Measurement { ..on_target, true_peak: none, sample_peak })
+  expect verdict.failures == [:no_true_peak] and not verdict.used_sample_peak
+}
+
+test "with the opt-in, a sample peak stands in, and the verdict is marked either way" {
+  at_ceiling = Measurement { ..on_target, true_peak: none, sample_peak: -1.0 }
+  passed = judge_allowing_sample_peak(broadcast, at_ceiling)
+  expect passed.passes() and passed.used_sample_peak
+
+  failed = judge_allowing_sample_peak(broadcast, Measurement { ..at_ceiling, sample_peak: -0.9 })
+  expect failed.failures == [:sample_peak_over(by: 0.1)] and failed.used_sample_peak
+}
+
+test "with the opt-in, a true peak still decides" (sample_peak: Level) {
+  over =
+    judge_allowing_sample_peak(broadcast, Measurement { ..on_target, true_peak: 0.2, sample_peak })
+  expect over.failures == [:true_peak_over(by: 1.2)] and not over.used_sample_peak
+
+  under = judge_allowing_sample_peak(broadcast, Measurement { ..on_target, sample_peak })
+  expect under.passes() and not under.used_sample_peak
+}
+
+test "with the opt-in, a measurement with neither peak fails" {
+  verdict = judge_allowing_sample_peak(broadcast, Measurement { ..on_target, true_peak: none })
+  expect verdict.failures == [:no_true_peak] and not verdict.used_sample_peak
+}
+
+test "the opt-in excuses no other item" {
+  measurement = Measurement { loudness: -27.0, gating: :dialogue_gated, sample_peak: -6.0 }
+  verdict = judge_allowing_sample_peak(broadcast, measurement)
+  expect verdict.used_sample_peak
+  expect verdict.failures
+    == [:wrong_gating(required: :level_gated, measured: :dialogue_gated), :too_quiet(by: 3.0)]
+}
+
 test "levels at opposite ends of the range are judged exactly" {
   top: Level = 100_000_000_000_000_000
   bottom: Level = -100_000_000_000_000_000
