@@ -1,0 +1,53 @@
+// What a user relies on, stated from outside the module. Importers can't see this file.
+
+must be proved
+
+import ./loudspec { Level, Measurement, Spec, Verdict, judge, judge_allowing_sample_peak }
+
+spec fn is_within_tolerance(spec: Spec, loudness: Level) -> Bool {
+  spec.target - spec.tolerance_below <= loudness <= spec.target + spec.tolerance_above
+}
+
+spec fn is_within_ceiling(spec: Spec, reading: Level?) -> Bool {
+  reading is some(peak) and peak <= spec.true_peak_ceiling
+}
+
+spec fn faults_the_loudness(verdict: Verdict) -> Bool {
+  any failure in verdict.failures { failure is :too_quiet(_) | :too_loud(_) }
+}
+
+// This holds whatever else is wrong with the measurement.
+pub proof fn tolerance_edges_are_inclusive(spec: Spec, measurement: Measurement) {
+  spec is_outside = not is_within_tolerance(spec, measurement.loudness)
+
+  claim faults_the_loudness(judge(spec, measurement)) == is_outside
+  claim faults_the_loudness(judge_allowing_sample_peak(spec, measurement)) == is_outside
+}
+
+// No bad file is accepted, and no good one is turned away.
+pub proof fn passes_exactly_when_the_spec_is_met(spec: Spec, measurement: Measurement) {
+  spec loudness_is_good =
+    measurement.gating == spec.gating and is_within_tolerance(spec, measurement.loudness)
+  spec best_peak = if measurement.true_peak is none {
+    measurement.sample_peak
+  } else {
+    measurement.true_peak
+  }
+
+  claim judge(spec, measurement).passes()
+    == (loudness_is_good and is_within_ceiling(spec, measurement.true_peak))
+  claim judge_allowing_sample_peak(spec, measurement).passes()
+    == (loudness_is_good and is_within_ceiling(spec, best_peak))
+}
+
+// A desk can trust a pass that has no mark without knowing which function gave it.
+pub proof fn an_unmarked_verdict_is_the_strict_one(spec: Spec, measurement: Measurement) {
+  spec verdict = judge_allowing_sample_peak(spec, measurement)
+
+  claim verdict.used_sample_peak or verdict == judge(spec, measurement)
+}
+
+// With the law above, this says that no unmarked verdict relied on a sample peak.
+pub proof fn the_strict_verdict_ignores_the_sample_peak(spec: Spec, measurement: Measurement) {
+  claim judge(spec, measurement) == judge(spec, Measurement { ..measurement, sample_peak: none })
+}
