@@ -17,7 +17,11 @@ pub type Level = Lu where -100_000_000_000_000_000 <= it <= 100_000_000_000_000_
 pub type Tolerance = Lu where 0 <= it <= 100_000_000_000_000_000
 
 // Which parts of a program count toward its integrated loudness.
-pub type Gating = ungated | level_gated | dialogue_gated
+pub table Gating | label: Str {
+  ungated        | "ungated"         // All of it counts, as in ITU-R BS.1770-1.
+  level_gated    | "level-gated"     // Quiet passages are left out, as in BS.1770-2 and later.
+  dialogue_gated | "dialogue-gated"  // Only speech counts.
+}
 
 // What a destination asks of the files that are delivered to it.
 pub data Spec {
@@ -46,6 +50,19 @@ pub type Failure =
   | sample_peak_over(by: Lu)
   | no_true_peak
 
+Failure is Shown {
+  fn text(self) -> Text {
+    match self {
+      :wrong_gating(required, measured) => "measured {measured.label} instead of {required.label}"
+      :too_quiet(by) => "loudness {by} LU under the lower limit"
+      :too_loud(by) => "loudness {by} LU over the upper limit"
+      :true_peak_over(by) => "true peak {by} dB over the ceiling"
+      :sample_peak_over(by) => "sample peak {by} dB over the ceiling"
+      :no_true_peak => "no true-peak reading"
+    }
+  }
+}
+
 // Only this module can make or change a verdict, so a caller can't drop a failure or the mark.
 pub type Verdict {
   pub readonly failures: List<Failure>,
@@ -54,6 +71,14 @@ pub type Verdict {
 }
 
 Verdict is Equal
+
+Verdict is Shown {
+  fn text(self) -> Text {
+    mark = if @used_sample_peak { " (sample peak judged in place of true peak)" } else { "" }
+    if @passes() { return "PASS{mark}" }
+    "FAIL{mark}: {@failures.map(failure => failure.text()).join("; ")}"
+  }
+}
 
 pub fn Verdict.passes(self) -> Bool {
   claim result == (@failures.size == 0)

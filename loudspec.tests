@@ -112,3 +112,27 @@ test "levels at opposite ends of the range are judged exactly" {
   expect judge(lowest_ceiling, Measurement { ..on_target, true_peak: top }).failures
     == [:true_peak_over(by: 200_000_000_000_000_000)]
 }
+
+test "a verdict prints its outcome and each failure" {
+  expect "{judge(broadcast, on_target)}" == "PASS"
+
+  hot = Measurement { loudness: -14.0, gating: :ungated, true_peak: 0.4 }
+  expect "{judge(broadcast, hot)}"
+    == "FAIL: measured ungated instead of level-gated; loudness 8.5 LU over the upper limit; "
+      + "true peak 1.4 dB over the ceiling"
+
+  quiet = Measurement { loudness: -27.0, gating: :dialogue_gated }
+  expect "{judge(broadcast, quiet)}"
+    == "FAIL: measured dialogue-gated instead of level-gated; "
+      + "loudness 3.0 LU under the lower limit; no true-peak reading"
+}
+
+test "a printed verdict keeps its sample-peak mark" {
+  under = Measurement { ..on_target, true_peak: none, sample_peak: -2.0 }
+  expect "{judge_allowing_sample_peak(broadcast, under)}"
+    == "PASS (sample peak judged in place of true peak)"
+
+  over = Measurement { ..under, sample_peak: 0.0 }
+  expect "{judge_allowing_sample_peak(broadcast, over)}"
+    == "FAIL (sample peak judged in place of true peak): sample peak 1.0 dB over the ceiling"
+}
