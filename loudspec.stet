@@ -5,6 +5,8 @@ pub module
 must be proved
 must not panic
 
+import json { Json }
+
 // A number of loudness units (or decibels), in whole tenths. It's exact, so a reading that's on the
 // edge of a tolerance is never pushed off it by rounding.
 pub type Lu = Decimal(1)
@@ -32,6 +34,8 @@ pub data Spec {
   gating: Gating,
 }
 
+Spec is Json
+
 // What a meter reported for one file. A peak is none if the meter didn't measure it.
 pub data Measurement {
   loudness: Level,
@@ -39,6 +43,8 @@ pub data Measurement {
   true_peak: Level? = none,
   sample_peak: Level? = none,
 }
+
+Measurement is Json
 
 // An item that failed. Each `by` is the distance past the limit, and not from the target, so it's
 // the smallest change that would make the item pass.

@@ -1,3 +1,5 @@
+import json
+
 // The tolerances differ, so that a test notices if they're swapped.
 const broadcast = Spec {
   target: -23.0,
@@ -135,4 +137,41 @@ test "a printed verdict keeps its sample-peak mark" {
   over = Measurement { ..under, sample_peak: 0.0 }
   expect "{judge_allowing_sample_peak(broadcast, over)}"
     == "FAIL (sample peak judged in place of true peak): sample peak 1.0 dB over the ceiling"
+}
+
+const broadcast_json = `{"target":-23.0,"tolerance_below":1.0,"tolerance_above":0.5,`
+  + `"true_peak_ceiling":-1.0,"gating":"level_gated"}`
+
+test "a spec is written in loudness units, and not in tenths" {
+  expect json.encode(broadcast) == broadcast_json
+  expect json.decode_strict<Spec>(broadcast_json) == broadcast
+}
+
+test "specs and measurements read back as they were written" (
+  profile: Spec,
+  measurement: Measurement,
+) {
+  expect json.decode_strict<Spec>(json.encode(profile)) == profile
+  expect json.decode_strict<Measurement>(json.encode(measurement)) == measurement
+}
+
+test "a spec that can't be held exactly is refused, by the field at fault" {
+  (good, bad, field) = each(
+    ("-23.0", "-23.05", "target"),
+    ("-23.0", "-2e17", "target"),
+    ("0.5", "-0.5", "tolerance_above"),
+    ("level_gated", "gated", "gating"),
+  )
+  _ = json.decode_strict<Spec>(broadcast_json.replace(good, bad)) catch e {
+    expect e.path == field
+    return
+  }
+
+  panic("{bad} was accepted")
+}
+
+test "a peak that's null or left out is missing, and isn't zero" {
+  text = `{"loudness":-23,"gating":"level_gated","true_peak":null}`
+  expect json.decode_strict<Measurement>(text)
+    == Measurement { loudness: -23.0, gating: :level_gated, true_peak: none, sample_peak: none }
 }
