@@ -1,0 +1,72 @@
+#!/bin/sh
+# Adds the package to a new program, and checks what that program can and can't do with it.
+set -e
+
+package=$PWD
+program=$(mktemp -d)
+trap 'rm -rf "$program"' EXIT
+cd "$program"
+
+mkdir src
+cp "$package/package.stet" .
+printf 'limits src/main.stet\n  nobody may use other opt-outs\n' >> package.stet
+
+# Writes a program that judges a file with no true peak by the function $1, and then does $2.
+write_main() {
+  cat > src/main.stet <<END
+import audio/loudspec { Measurement, Spec }
+
+fn main() {
+  station = Spec {
+    target: -23.0,
+    tolerance_below: 1.0,
+    tolerance_above: 0.5,
+    true_peak_ceiling: -1.0,
+    gating: :level_gated,
+  }
+  archive = Measurement { loudness: -23.0, gating: :level_gated, sample_peak: -3.0 }
+  var verdict = loudspec.$1(station, archive)
+  $2
+  Console.print("{verdict}")
+}
+END
+}
+
+expect_output() {
+  stet build
+  test "$(tmp/main)" = "$1"
+}
+
+expect_refusal() {
+  if stet build > build.log 2>&1; then
+    echo "built, but expected: $1"
+    exit 1
+  fi
+  grep -qF "$1" build.log || { cat build.log; exit 1; }
+}
+
+write_main judge
+stet add "$package" audio/loudspec
+
+echo "A program that bans opt-outs can still judge strictly."
+expect_output "FAIL: no true-peak reading"
+
+echo "It can't use the opt-in."
+write_main judge_allowing_sample_peak
+expect_refusal "refuses audio/loudspec/loudspec.judge_allowing_sample_peak"
+
+echo "It can't if it bans the opt-in by name either."
+sed 's|other opt-outs|audio/loudspec.judge_allowing_sample_peak|' package.stet > edited
+mv edited package.stet
+expect_refusal "judge_allowing_sample_peak, which nobody may use"
+
+echo "With no ban it can, and the verdict is marked."
+sed 's|nobody may use .*|may run nothing|' package.stet > edited
+mv edited package.stet
+expect_output "PASS (sample peak judged in place of true peak)"
+
+echo "It can't take the mark or a failure off a verdict."
+write_main judge_allowing_sample_peak "verdict.used_sample_peak = false"
+expect_refusal "private-field"
+write_main judge "verdict.failures.clear()"
+expect_refusal "private-field"
