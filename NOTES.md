@@ -12,3 +12,8 @@
 4. A measurement with no true peak fails, unless I opted in to having its sample peak judged.
 5. A verdict that relied on a sample peak is always marked as such.
 6. A verdict lists every failed item and how far over or under it was, and a passing verdict lists none.
+
+## Other rules
+- The loudness and the peak are still judged when the gating mode is wrong, and their failures are listed too.
+- A level is within 10^17 LU of zero, and a tolerance is from 0 to 10^17 LU, so that every distance can be held exactly.
+- There's no level for the minus infinity that some meters report for silence. The caller rejects such a file, or gives the meter's floor.
