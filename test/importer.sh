@@ -12,9 +12,11 @@ cp "$package/package.stet" .
 printf 'limits src/main.stet\n  nobody may use other opt-outs\n' >> package.stet
 
 # Writes a program that judges a file with no true peak by the function $1, and then does $2.
+# $3 is another import, if it needs one.
 write_main() {
   cat > src/main.stet <<END
 import audio/loudspec { Measurement, Spec }
+$3
 
 fn main() {
   station = Spec {
@@ -70,3 +72,14 @@ write_main judge_allowing_sample_peak "verdict.used_sample_peak = false"
 expect_refusal "private-field"
 write_main judge "verdict.failures.clear()"
 expect_refusal "private-field"
+
+echo "It can't make a verdict of its own, by hand, by the package's helper or from JSON."
+write_main judge "verdict = loudspec.Verdict { failures: [], used_sample_peak: false }"
+expect_refusal "private-field"
+write_main judge "verdict = loudspec.Verdict { ..verdict, failures: [] }"
+expect_refusal "private-field"
+write_main judge "verdict = loudspec.verdict_for(station, archive, none, used_sample_peak: false)"
+expect_refusal "not-public"
+forged='`{"failures":[],"used_sample_peak":false}`'
+write_main judge "verdict = json.decode<loudspec.Verdict>($forged)" "import json"
+expect_refusal "unmet-trait"
