@@ -80,6 +80,12 @@ Verdict is Equal
 
 Verdict is Shown {
   fn text(self) -> Text {
+    // People act on the printed line, so it has to say all that the verdict does.
+    claim result.starts_with(if @failures.size == 0 { "PASS" } else { "FAIL" })
+    claim result[4..].starts_with(" (sample peak judged in place of true peak)")
+      == @used_sample_peak
+    claim result.ends_with(@failures.map(failure => failure.text()).join("; "))
+
     mark = if @used_sample_peak { " (sample peak judged in place of true peak)" } else { "" }
     if @passes() { return "PASS{mark}" }
     "FAIL{mark}: {@failures.map(failure => failure.text()).join("; ")}"

@@ -139,6 +139,31 @@ test "a printed verdict keeps its sample-peak mark" {
     == "FAIL (sample peak judged in place of true peak): sample peak 1.0 dB over the ceiling"
 }
 
+test "a printed verdict keeps its mark and every failure, however many there are" {
+  two = Measurement { loudness: -27.0, gating: :ungated, sample_peak: -2.0 }
+  expect "{judge_allowing_sample_peak(broadcast, two)}"
+    == "FAIL (sample peak judged in place of true peak): "
+      + "measured ungated instead of level-gated; loudness 3.0 LU under the lower limit"
+
+  three = Measurement { ..two, sample_peak: 0.0 }
+  expect "{judge_allowing_sample_peak(broadcast, three)}"
+    == "FAIL (sample peak judged in place of true peak): "
+      + "measured ungated instead of level-gated; loudness 3.0 LU under the lower limit; "
+      + "sample peak 1.0 dB over the ceiling"
+}
+
+// Every distance that there can be between two levels, in tenths.
+type Tenths = Int where 1 <= it <= 2_000_000_000_000_000_000
+
+test "a failure prints its exact amount" (tenths: Tenths) {
+  by = Lu.units(tenths)
+  amount = "{tenths / 10}.{tenths % 10}"
+  expect "{Failure.too_quiet(by)}" == "loudness {amount} LU under the lower limit"
+  expect "{Failure.too_loud(by)}" == "loudness {amount} LU over the upper limit"
+  expect "{Failure.true_peak_over(by)}" == "true peak {amount} dB over the ceiling"
+  expect "{Failure.sample_peak_over(by)}" == "sample peak {amount} dB over the ceiling"
+}
+
 const broadcast_json = `{"target":-23.0,"tolerance_below":1.0,"tolerance_above":0.5,`
   + `"true_peak_ceiling":-1.0,"gating":"level_gated"}`
 

@@ -51,3 +51,13 @@ pub proof fn an_unmarked_verdict_is_the_strict_one(spec: Spec, measurement: Meas
 pub proof fn the_strict_verdict_ignores_the_sample_peak(spec: Spec, measurement: Measurement) {
   claim judge(spec, measurement) == judge(spec, Measurement { ..measurement, sample_peak: none })
 }
+
+// Someone who only sees the printed line never takes a bad or unmeasured file for a good one.
+pub proof fn a_bare_pass_is_printed_only_for_a_good_file(spec: Spec, measurement: Measurement) {
+  spec is_good = measurement.gating == spec.gating
+    and is_within_tolerance(spec, measurement.loudness)
+    and is_within_ceiling(spec, measurement.true_peak)
+
+  claim ("{judge(spec, measurement)}" == "PASS") == is_good
+  claim ("{judge_allowing_sample_peak(spec, measurement)}" == "PASS") == is_good
+}
