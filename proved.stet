@@ -2,7 +2,7 @@
 
 must be proved
 
-import ./loudspec { Level, Measurement, Spec, Verdict, judge, judge_allowing_sample_peak }
+import ./loudspec { Failure, Level, Measurement, Spec, Verdict, judge, judge_allowing_sample_peak }
 
 spec fn is_within_tolerance(spec: Spec, loudness: Level) -> Bool {
   spec.target - spec.tolerance_below <= loudness <= spec.target + spec.tolerance_above
@@ -14,6 +14,18 @@ spec fn is_within_ceiling(spec: Spec, reading: Level?) -> Bool {
 
 spec fn faults_the_loudness(verdict: Verdict) -> Bool {
   any failure in verdict.failures { failure is :too_quiet(_) | :too_loud(_) }
+}
+
+spec fn place_in_list(failure: Failure) -> Int {
+  match failure {
+    :wrong_gating(_, _) => 1
+    :too_quiet(_) | :too_loud(_) => 2
+    :true_peak_over(_) | :sample_peak_over(_) | :no_true_peak => 3
+  }
+}
+
+spec fn is_in_order(failures: [Failure]) -> Bool {
+  every i in 1..failures.size { place_in_list(failures[i - 1]) < place_in_list(failures[i]) }
 }
 
 // This holds whatever else is wrong with the measurement.
@@ -38,6 +50,11 @@ pub proof fn passes_exactly_when_the_spec_is_met(spec: Spec, measurement: Measur
     == (loudness_is_good and is_within_ceiling(spec, measurement.true_peak))
   claim judge_allowing_sample_peak(spec, measurement).passes()
     == (loudness_is_good and is_within_ceiling(spec, best_peak))
+}
+
+pub proof fn failures_are_gating_then_loudness_then_peak(spec: Spec, measurement: Measurement) {
+  claim is_in_order(judge(spec, measurement).failures)
+  claim is_in_order(judge_allowing_sample_peak(spec, measurement).failures)
 }
 
 // A desk can trust a pass that has no mark without knowing which function gave it.
