@@ -167,6 +167,8 @@ test "a failure prints its exact amount" (tenths: Tenths) {
 const broadcast_json = `{"target":-23.0,"tolerance_below":1.0,"tolerance_above":0.5,`
   + `"true_peak_ceiling":-1.0,"gating":"level_gated"}`
 
+const on_target_json = `{"loudness":-23.0,"gating":"level_gated","true_peak":-3.0}`
+
 test "a spec is written in loudness units, and not in tenths" {
   expect json.encode(broadcast) == broadcast_json
   expect json.decode_strict<Spec>(broadcast_json) == broadcast
@@ -180,23 +182,79 @@ test "specs and measurements read back as they were written" (
   expect json.decode_strict<Measurement>(json.encode(measurement)) == measurement
 }
 
+// Returns the path of the field that the text is refused for, or none if it's accepted.
+fn refused_field<T: Json + Owned>(text: Str) -> Text? {
+  _ = json.decode_strict<T>(text) catch e { return e.path }
+  none
+}
+
 test "a spec that can't be held exactly is refused, by the field at fault" {
   (good, bad, field) = each(
     ("-23.0", "-23.05", "target"),
     ("-23.0", "-2e17", "target"),
+    (":1.0", ":-1.0", "tolerance_below"),
     ("0.5", "-0.5", "tolerance_above"),
+    ("-1.0", "-1.05", "true_peak_ceiling"),
     ("level_gated", "gated", "gating"),
   )
-  _ = json.decode_strict<Spec>(broadcast_json.replace(good, bad)) catch e {
-    expect e.path == field
-    return
-  }
-
-  panic("{bad} was accepted")
+  expect refused_field<Spec>(broadcast_json.replace(good, bad)) == field
 }
 
 test "a peak that's null or left out is missing, and isn't zero" {
   text = `{"loudness":-23,"gating":"level_gated","true_peak":null}`
   expect json.decode_strict<Measurement>(text)
     == Measurement { loudness: -23.0, gating: :level_gated, true_peak: none, sample_peak: none }
+}
+
+// A round trip can't notice two names that are swapped, such as those of the peaks.
+test "each reading in a meter's report is taken for what it is" {
+  both = `{"loudness":-23.0,"gating":"level_gated","true_peak":0.4,"sample_peak":-2.0}`
+  measurement = Measurement { ..on_target, true_peak: 0.4, sample_peak: -2.0 }
+  expect json.decode_strict<Measurement>(both) == measurement
+  expect json.encode(measurement) == both
+
+  old_meter = `{"loudness":-23.0,"gating":"level_gated","sample_peak":-2.0}`
+  expect judge(broadcast, json.decode_strict<Measurement>(old_meter)).failures == [:no_true_peak]
+}
+
+test "each gating mode is read by its own name" {
+  (name, gating) = each(
+    ("ungated", Gating.ungated),
+    ("level_gated", Gating.level_gated),
+    ("dialogue_gated", Gating.dialogue_gated),
+  )
+  expect json.decode_strict<Spec>(broadcast_json.replace("level_gated", name)).gating == gating
+  expect json.decode_strict<Measurement>(on_target_json.replace("level_gated", name)).gating
+    == gating
+}
+
+// Takes one field out of an object that has no others inside it.
+fn without_field(object: Str, field: Str) -> Text {
+  members = object.trim_prefix(`{`).trim_suffix(`}`).split(',')
+  `{` + members.filter(member => not member.starts_with("\"{field}\":")).join(",") + `}`
+}
+
+test "no default stands in for a limit that a spec leaves out" {
+  field = each("target", "tolerance_below", "tolerance_above", "true_peak_ceiling", "gating")
+  expect refused_field<Spec>(without_field(broadcast_json, field)) == field
+}
+
+test "no default stands in for a measurement's loudness or gating mode" {
+  field = each("loudness", "gating")
+  expect refused_field<Measurement>(without_field(on_target_json, field)) == field
+}
+
+test "a measurement that's inexact or unclear is refused, by the field at fault" {
+  (good, bad, field) = each(
+    ("-23.0", "-22.46", "loudness"),
+    ("-23.0", "null", "loudness"),
+    ("-3.0", "-0.96", "true_peak"),
+    ("-3.0", "2e17", "true_peak"),
+    ("-3.0", `"-inf"`, "true_peak"),
+    ("-3.0", `0.4,"true_peak":-3.0`, "true_peak"),
+    (`"true_peak":-3.0`, `"sample_peak":-0.96`, "sample_peak"),
+    ("true_peak", "truepeak", "truepeak"),
+    ("level_gated", "gated", "gating"),
+  )
+  expect refused_field<Measurement>(on_target_json.replace(good, bad)) == field
 }

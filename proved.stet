@@ -2,6 +2,7 @@
 
 must be proved
 
+import json
 import ./loudspec { Failure, Level, Measurement, Spec, Verdict, judge, judge_allowing_sample_peak }
 
 spec fn is_within_tolerance(spec: Spec, loudness: Level) -> Bool {
@@ -77,4 +78,10 @@ pub proof fn a_bare_pass_is_printed_only_for_a_good_file(spec: Spec, measurement
 
   claim ("{judge(spec, measurement)}" == "PASS") == is_good
   claim ("{judge_allowing_sample_peak(spec, measurement)}" == "PASS") == is_good
+}
+
+// Keeping a spec or a measurement as JSON can't change a verdict.
+pub proof fn json_reads_back(spec: Spec, measurement: Measurement) {
+  claim json.try_decode<Spec>(json.encode(spec)) == spec
+  claim json.try_decode<Measurement>(json.encode(measurement)) == measurement
 }
