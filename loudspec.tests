@@ -115,6 +115,16 @@ test "levels at opposite ends of the range are judged exactly" {
     == [:true_peak_over(by: 200_000_000_000_000_000)]
 }
 
+test "the widest tolerance still has exact edges" {
+  widest: Tolerance = 100_000_000_000_000_000
+  wide = Spec { ..broadcast, tolerance_below: widest, tolerance_above: widest }
+  expect failures_at(-100_000_000_000_000_000, Spec { ..wide, target: 0 }).is_empty()
+  expect failures_at(-100_000_000_000_000_000, Spec { ..wide, target: 0.1 })
+    == [:too_quiet(by: 0.1)]
+  expect failures_at(99_999_999_999_999_977.0, wide).is_empty()
+  expect failures_at(99_999_999_999_999_977.1, wide) == [:too_loud(by: 0.1)]
+}
+
 test "a verdict prints its outcome and each failure" {
   expect "{judge(broadcast, on_target)}" == "PASS"
 

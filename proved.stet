@@ -3,7 +3,9 @@
 must be proved
 
 import json
-import ./loudspec { Failure, Level, Measurement, Spec, Verdict, judge, judge_allowing_sample_peak }
+import ./loudspec {
+  Failure, Level, Lu, Measurement, Spec, Tolerance, Verdict, judge, judge_allowing_sample_peak,
+}
 
 spec fn is_within_tolerance(spec: Spec, loudness: Level) -> Bool {
   spec.target - spec.tolerance_below <= loudness <= spec.target + spec.tolerance_above
@@ -27,6 +29,13 @@ spec fn place_in_list(failure: Failure) -> Int {
 
 spec fn is_in_order(failures: [Failure]) -> Bool {
   every i in 1..failures.size { place_in_list(failures[i - 1]) < place_in_list(failures[i]) }
+}
+
+// The other claims are about every Level and Tolerance, so they'd say less if either was narrowed.
+pub proof fn the_ranges_are_as_promised(amount: Lu) {
+  claim (Level.of(amount) is not none)
+    == (-100_000_000_000_000_000 <= amount <= 100_000_000_000_000_000)
+  claim (Tolerance.of(amount) is not none) == (0 <= amount <= 100_000_000_000_000_000)
 }
 
 // This holds whatever else is wrong with the measurement.
