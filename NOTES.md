@@ -10,8 +10,9 @@
 2. A measurement made with another gating mode than the spec's never passes, whatever its numbers.
 3. A file whose true peak is over the ceiling never passes.
 4. A measurement with no true peak fails, unless I opted in to having its sample peak judged.
-5. A verdict that relied on a sample peak is always marked as such.
+5. A verdict that relied on a sample peak is always marked as such, in print too.
 6. A verdict lists every failed item and how far over or under it was, and a passing verdict lists none.
+7. An importer can only get a verdict by having a measurement judged, and can't change one. If it bans the opt-in, nothing else in the package will judge a sample peak for it.
 
 ## Other rules
 - The loudness and the peak are still judged when the gating mode is wrong, and their failures are listed too.

@@ -38,6 +38,8 @@ demo/main.stet is a longer example.
 | `:true_peak_over(by)`, `:sample_peak_over(by)` | The peak that was judged is over the ceiling. One that's exactly on it passes. |
 | `:no_true_peak` | There's no true peak, and nothing stood in for it. |
 
+Judging is the only way to get a verdict. You can't build one, edit one or read one from JSON, so to keep a result, save the spec and the measurement, and judge them again.
+
 ## Levels
 Levels and tolerances are exact decimals with one place, and the package never rounds. If your meter gives floats, choose the rounding yourself. This returns none for NaN and the infinities:
 
@@ -47,7 +49,7 @@ import audio/loudspec { Level, Lu }
 fn to_level(reading: F64) -> Level? { Level.of(try Lu.from_float(reading, :half_up)) }
 ```
 
-Specs and measurements can be kept as JSON. `json.decode_strict<Spec>(text)` reads this one, and refuses a negative tolerance or a level such as -23.05:
+Specs and measurements can be kept as JSON. `json.decode_strict<Spec>(text)` reads this one, and refuses a missing field, a negative tolerance or a level such as -23.05:
 
 ```json
 {"target":-23.0,"tolerance_below":1.0,"tolerance_above":0.5,"true_peak_ceiling":-1.0,"gating":"level_gated"}
@@ -65,7 +67,18 @@ For every spec and measurement, and for both ways of judging:
 - A loudness passes exactly when it's within the tolerance, edges included.
 - A measurement passes exactly when its loudness does, its gating mode is the spec's, and its true peak is at or under the ceiling. Only with the opt-in, and only if there's no true peak, can a sample peak do instead.
 - A verdict has `used_sample_peak` set exactly when a sample peak stood in. One without that mark doesn't depend on the sample peak.
-- A verdict lists each failed item once, with its exact amount, and nothing else. It passes exactly when that list is empty.
+- A verdict lists each failed item once, with its exact amount, in the order above, and nothing else. It passes exactly when that list is empty.
+- A printed verdict begins with PASS if it passes, and with FAIL if it doesn't. The sample-peak mark comes next exactly when `used_sample_peak` is set, and the line ends with the text of every failure.
+- The line is a bare `PASS` exactly when the gating mode, the loudness and a true peak all meet the spec.
 - Judging never overflows or panics.
 
-The order of failures, the printed text (with its mark), JSON and the ban are only tested. The ranges of levels and tolerances are checked as they come in.
+It's also proved that a level can be any tenth within 10^17 LU of zero, and a tolerance any from 0 to 10^17 LU, and that `json.try_decode` reads back any spec or measurement that `json.encode` wrote.
+
+The proofs take a measurement at its word. If you put a sample peak in `true_peak`, or name the wrong gating mode, the package can't tell. They also assume the claims of Stet's standard library.
+
+These are only tested:
+- That the ban works, and that an importer has no other way to make or change a verdict. The proofs about judging cover the two functions above, so test/interface.sh fails if the package offers anything new, and test/importer.sh tries the misuses.
+- The text of each failure, with its amount, and the names that it gives the gating modes.
+- The names in JSON, and what `json.decode_strict` accepts and refuses.
+
+The ranges of levels and tolerances are checked at run time, as they come in.
