@@ -4,7 +4,8 @@ must be proved
 
 import json
 import ./loudspec {
-  Failure, Level, Lu, Measurement, Spec, Tolerance, Verdict, judge, judge_allowing_sample_peak,
+  Failure, Gating, Level, Lu, Measurement, Spec, Tolerance, Verdict, judge,
+  judge_allowing_sample_peak,
 }
 
 spec fn is_within_tolerance(spec: Spec, loudness: Level) -> Bool {
@@ -36,6 +37,28 @@ pub proof fn the_ranges_are_as_promised(amount: Lu) {
   claim (Level.of(amount) is not none)
     == (-100_000_000_000_000_000 <= amount <= 100_000_000_000_000_000)
   claim (Tolerance.of(amount) is not none) == (0 <= amount <= 100_000_000_000_000_000)
+}
+
+// They'd also say less if a Spec or a Measurement refused some levels, alone or together. A
+// claim is false if it can't build its record, so each of these only has to read one field back.
+pub proof fn any_limits_make_a_spec(
+  target: Level,
+  tolerance_below: Tolerance,
+  tolerance_above: Tolerance,
+  true_peak_ceiling: Level,
+  gating: Gating,
+) {
+  claim Spec { target, tolerance_below, tolerance_above, true_peak_ceiling, gating }.target
+    == target
+}
+
+pub proof fn any_readings_make_a_measurement(
+  loudness: Level,
+  gating: Gating,
+  true_peak: Level?,
+  sample_peak: Level?,
+) {
+  claim Measurement { loudness, gating, true_peak, sample_peak }.loudness == loudness
 }
 
 // This holds whatever else is wrong with the measurement.
