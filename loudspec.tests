@@ -162,6 +162,21 @@ test "a printed verdict keeps its mark and every failure, however many there are
       + "sample peak 1.0 dB over the ceiling"
 }
 
+test "a gating failure says which mode was measured, and which was required" {
+  modes = [
+    (Gating.ungated, "ungated"),
+    (Gating.level_gated, "level-gated"),
+    (Gating.dialogue_gated, "dialogue-gated"),
+  ]
+  (required, required_name) = each(modes)
+  (measured, measured_name) = each(modes)
+  if required == measured { return }
+
+  verdict =
+    judge(Spec { ..broadcast, gating: required }, Measurement { ..on_target, gating: measured })
+  expect "{verdict}" == "FAIL: measured {measured_name} instead of {required_name}"
+}
+
 // Every distance that there can be between two levels, in tenths.
 type Tenths = Int where 1 <= it <= 2_000_000_000_000_000_000
 
