@@ -3,12 +3,13 @@
 ## Open questions
 - **Which gating modes are there?** SPEC.md names none. There are three: ungated, level-gated and dialogue-gated.
 - **Should named profiles ship with the package?** SPEC.md gives no destination's numbers, and a wrong or outdated one would pass bad files. So none ship, and callers write their own.
-- **What if the sample peak is over the ceiling and the true peak isn't?** A sound meter can't report that. SPEC.md lets a sample peak count only in place of a missing true peak, so the true peak decides, and the file can pass.
+- **What if the sample peak is over the ceiling and the true peak isn't?** A signal's true peak is never below its sample peak, so one reading is wrong, or the two were swapped. SPEC.md lets a sample peak count only in place of a missing true peak, so the true peak decides: a true peak of -3.0 with a sample peak of +2.0 gets a bare PASS under a ceiling of -1.0. The alternative is a new failure for readings that contradict each other. That's safer, but a sample peak could then fail a file without the opt-in.
+- **Should a peak be rounded to the nearest tenth, or upward?** SPEC.md doesn't say, so the caller chooses. README.md's example rounds to the nearest, which lets a peak pass that's up to 0.05 dB over the ceiling. Rounding upward would fail some files that a meter displays as on the ceiling.
 
 ## Rules that must always hold
 1. A loudness passes exactly when it's at least the target minus the lower tolerance, and at most the target plus the upper one.
 2. A measurement made with another gating mode than the spec's never passes, whatever its numbers.
-3. A file whose true peak is over the ceiling never passes.
+3. A measurement whose true peak is over the ceiling never passes.
 4. A measurement with no true peak fails, unless I opted in to having its sample peak judged.
 5. A verdict that relied on a sample peak is always marked as such, in print too.
 6. A verdict lists every failed item and how far over or under it was, and a passing verdict lists none.

@@ -49,14 +49,20 @@ import audio/loudspec { Level, Lu }
 fn to_level(reading: F64) -> Level? { Level.of(try Lu.from_float(reading, :half_up)) }
 ```
 
+That rounds to the nearest tenth, so a peak of -0.96 becomes -1.0, and passes a ceiling of -1.0. To fail every peak that's over, round peaks with `:ceiling`. Reject a reading that gives none: in `true_peak` it would count as not measured, and the opt-in below could pass the file.
+
 Specs and measurements can be kept as JSON. `json.decode_strict<Spec>(text)` reads this one, and refuses a missing field, a negative tolerance or a level such as -23.05:
 
 ```json
 {"target":-23.0,"tolerance_below":1.0,"tolerance_above":0.5,"true_peak_ceiling":-1.0,"gating":"level_gated"}
 ```
 
+Read measurements with `decode_strict` too. `json.decode` and `json.try_decode` skip a field that they don't know, so a true peak that's spelled `truePeak` would count as not measured.
+
 ## Judging a sample peak
 `judge` fails a measurement that has no true peak. `judge_allowing_sample_peak` takes the same arguments, and holds the measurement's `sample_peak` to the ceiling in its place. A sample peak can be lower than the true peak, so this can pass a file that's over. The verdict then has `used_sample_peak` set, and says so when it's printed.
+
+If there's a true peak, both functions ignore the sample peak, even one that's over the ceiling.
 
 To ban it, add this line to the `limits` block in your package.stet. `nobody may use other opt-outs` covers it too.
 
@@ -72,7 +78,7 @@ For every spec and measurement, and for both ways of judging:
 - The line is a bare `PASS` exactly when the gating mode, the loudness and a true peak all meet the spec.
 - Judging never overflows or panics.
 
-It's also proved that a level can be any tenth within 10^17 LU of zero, and a tolerance any from 0 to 10^17 LU, and that `json.try_decode` reads back any spec or measurement that `json.encode` wrote.
+It's also proved that a level can be any tenth within 10^17 LU of zero, and a tolerance any from 0 to 10^17 LU, in any combination in a spec or a measurement. And `json.try_decode` is proved to read back any spec or measurement that `json.encode` wrote.
 
 The proofs take a measurement at its word. If you put a sample peak in `true_peak`, or name the wrong gating mode, the package can't tell. They also assume the claims of Stet's standard library.
 
