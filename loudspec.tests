@@ -52,6 +52,16 @@ test "a true peak may reach the ceiling, but not go over it" {
     == [:true_peak_over(by: 0.1)]
 }
 
+test "a sample peak over the ceiling fails a file whose true peak isn't" {
+  // The second is a file that's 0.5 dB over, from a report whose columns were swapped.
+  measurement = each(
+    Measurement { ..on_target, true_peak: -3.0, sample_peak: 2.0 },
+    Measurement { ..on_target, true_peak: -1.2, sample_peak: -0.5 },
+  )
+  expect not judge(broadcast, measurement).passes()
+  expect not judge_allowing_sample_peak(broadcast, measurement).passes()
+}
+
 test "a measurement with no true peak fails" {
   verdict = judge(broadcast, Measurement { ..on_target, true_peak: none })
   expect not verdict.passes() and verdict.failures == [:no_true_peak]
