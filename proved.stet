@@ -16,6 +16,11 @@ spec fn is_within_ceiling(spec: Spec, reading: Level?) -> Bool {
   reading is some(peak) and peak <= spec.true_peak_ceiling
 }
 
+spec fn has_a_peak_over_the_ceiling(spec: Spec, measurement: Measurement) -> Bool {
+  (measurement.true_peak is some(true_peak) and true_peak > spec.true_peak_ceiling)
+    or (measurement.sample_peak is some(sample_peak) and sample_peak > spec.true_peak_ceiling)
+}
+
 spec fn faults_the_loudness(verdict: Verdict) -> Bool {
   any failure in verdict.failures { failure is :too_quiet(_) | :too_loud(_) }
 }
@@ -83,6 +88,14 @@ pub proof fn passes_exactly_when_the_spec_is_met(spec: Spec, measurement: Measur
     == (loudness_is_good and is_within_ceiling(spec, measurement.true_peak))
   claim judge_allowing_sample_peak(spec, measurement).passes()
     == (loudness_is_good and is_within_ceiling(spec, best_peak))
+}
+
+// A desk never sends out a file that its meter said was over, whichever reading said so.
+pub proof fn no_peak_over_the_ceiling_passes(spec: Spec, measurement: Measurement) {
+  spec is_over = has_a_peak_over_the_ceiling(spec, measurement)
+
+  claim if is_over { not judge(spec, measurement).passes() }
+  claim if is_over { not judge_allowing_sample_peak(spec, measurement).passes() }
 }
 
 pub proof fn failures_are_gating_then_loudness_then_peak(spec: Spec, measurement: Measurement) {
