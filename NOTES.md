@@ -3,17 +3,18 @@
 ## Open questions
 - **Which gating modes are there?** SPEC.md names none. There are three: ungated, level-gated and dialogue-gated.
 - **Should named profiles ship with the package?** SPEC.md gives no destination's numbers, and a wrong or outdated one would pass bad files. So none ship, and callers write their own.
-- **What if the sample peak is over the ceiling and the true peak isn't?** A signal's true peak is never below its sample peak, so one reading is wrong, or the two were swapped. SPEC.md lets a sample peak count only in place of a missing true peak, so the true peak decides: a true peak of -3.0 with a sample peak of +2.0 gets a bare PASS under a ceiling of -1.0. The alternative is a new failure for readings that contradict each other. That's safer, but a sample peak could then fail a file without the opt-in.
 - **Should a peak be rounded to the nearest tenth, or upward?** SPEC.md doesn't say, so the caller chooses. README.md's example rounds to the nearest, which lets a peak pass that's up to 0.05 dB over the ceiling. Rounding upward would fail some files that a meter displays as on the ceiling.
 
 ## Rules that must always hold
 1. A loudness passes exactly when it's at least the target minus the lower tolerance, and at most the target plus the upper one.
 2. A measurement made with another gating mode than the spec's never passes, whatever its numbers.
-3. A measurement whose true peak is over the ceiling never passes.
+3. A measurement with any peak reading over the ceiling never passes.
 4. A measurement with no true peak fails, unless I opted in to having its sample peak judged.
-5. A verdict that relied on a sample peak is always marked as such, in print too.
+5. A verdict that relied on a sample peak is always marked as such, in print too. If the peaks disagree, that failure's own words are the printed mark.
 6. A verdict lists every failed item and how far over or under it was, and a passing verdict lists none.
-7. An importer can only get a verdict by having a measurement judged, and can't change one. If it bans the opt-in, nothing else in the package will judge a sample peak for it.
+7. An importer can only get a verdict by having a measurement judged, and can't change one. If it bans the opt-in, no sample peak stands in for a missing true peak.
+8. Without the opt-in, giving a sample peak can turn a pass into a failure, but never a failure into a pass.
+9. A verdict that isn't marked is just what `judge` gives for that measurement with its sample peak left out.
 
 ## Other rules
 - The loudness and the peak are still judged when the gating mode is wrong, and their failures are listed too.

@@ -36,7 +36,14 @@ demo/main.stet is a longer example.
 | `:wrong_gating(required, measured)` | The gating modes differ. They're `:ungated`, `:level_gated` and `:dialogue_gated`. |
 | `:too_quiet(by)`, `:too_loud(by)` | The loudness is outside the tolerance. `by` counts from the edge, not the target. |
 | `:true_peak_over(by)`, `:sample_peak_over(by)` | The peak that was judged is over the ceiling. One that's exactly on it passes. |
+| `:peaks_disagree(by)` | The true peak is at or under the ceiling, but the sample peak is `by` over it. |
 | `:no_true_peak` | There's no true peak, and nothing stood in for it. |
+
+A true peak is never below the sample peak, so if the peaks disagree, either the file is over or its readings are wrong, as when a report's columns are swapped. That verdict has `used_sample_peak` set, and in print the failure's own words are the mark:
+
+    FAIL: sample peak 3.0 dB over the ceiling, which contradicts the true peak
+
+Meters differ by a tenth or so, so a sample peak that's above the true peak but at or under the ceiling changes nothing. A true peak that's over fails as `:true_peak_over`, unmarked, whatever the sample peak is.
 
 Judging is the only way to get a verdict. You can't build one, edit one or read one from JSON, so to keep a result, save the spec and the measurement, and judge them again.
 
@@ -49,7 +56,7 @@ import audio/loudspec { Level, Lu }
 fn to_level(reading: F64) -> Level? { Level.of(try Lu.from_float(reading, :half_up)) }
 ```
 
-That rounds to the nearest tenth, so a peak of -0.96 becomes -1.0, and passes a ceiling of -1.0. To fail every peak that's over, round peaks with `:ceiling`. Reject a reading that gives none: in `true_peak` it would count as not measured, and the opt-in below could pass the file.
+That rounds to the nearest tenth, so a peak of -0.96 becomes -1.0, and passes a ceiling of -1.0. To fail every peak that's over, round peaks with `:ceiling`. Reject a reading that gives none: as a peak it would count as not measured, and the file could pass on its other peak.
 
 Specs and measurements can be kept as JSON. `json.decode_strict<Spec>(text)` reads this one, and refuses a missing field, a negative tolerance or a level such as -23.05:
 
@@ -57,25 +64,27 @@ Specs and measurements can be kept as JSON. `json.decode_strict<Spec>(text)` rea
 {"target":-23.0,"tolerance_below":1.0,"tolerance_above":0.5,"true_peak_ceiling":-1.0,"gating":"level_gated"}
 ```
 
-Read measurements with `decode_strict` too. `json.decode` and `json.try_decode` skip a field that they don't know, so a true peak that's spelled `truePeak` would count as not measured.
+Read measurements with `decode_strict` too. `json.decode` and `json.try_decode` skip a field that they don't know, so a peak that's spelled `truePeak` or `samplePeak` would count as not measured.
 
 ## Judging a sample peak
 `judge` fails a measurement that has no true peak. `judge_allowing_sample_peak` takes the same arguments, and holds the measurement's `sample_peak` to the ceiling in its place. A sample peak can be lower than the true peak, so this can pass a file that's over. The verdict then has `used_sample_peak` set, and says so when it's printed.
 
-If there's a true peak, both functions ignore the sample peak, even one that's over the ceiling.
+If there's a true peak, both functions give the same verdict.
 
-To ban it, add this line to the `limits` block in your package.stet. `nobody may use other opt-outs` covers it too.
+To ban the opt-in, add this line to the `limits` block in your package.stet. `nobody may use other opt-outs` covers it too. No sample peak can then stand in for a missing true peak, and peaks that disagree still fail.
 
     nobody may use audio/loudspec.judge_allowing_sample_peak
 
 ## What's proved
 For every spec and measurement, and for both ways of judging:
 - A loudness passes exactly when it's within the tolerance, edges included.
-- A measurement passes exactly when its loudness does, its gating mode is the spec's, and its true peak is at or under the ceiling. Only with the opt-in, and only if there's no true peak, can a sample peak do instead.
-- A verdict has `used_sample_peak` set exactly when a sample peak stood in. One without that mark doesn't depend on the sample peak.
+- A measurement with any peak reading over the ceiling never passes.
+- A measurement passes exactly when its loudness does, its gating mode is the spec's, it has a true peak, and neither peak is over the ceiling. Only with the opt-in can a sample peak do instead of a missing true peak.
+- Without the opt-in, giving a sample peak never turns a failure into a pass.
+- A verdict has `used_sample_peak` set exactly when a sample peak stood in, or the peaks disagree. One without that mark is just what `judge` gives with the sample peak left out.
 - A verdict lists each failed item once, with its exact amount, in the order above, and nothing else. It passes exactly when that list is empty.
-- A printed verdict begins with PASS if it passes, and with FAIL if it doesn't. The sample-peak mark comes next exactly when `used_sample_peak` is set, and the line ends with the text of every failure.
-- The line is a bare `PASS` exactly when the gating mode, the loudness and a true peak all meet the spec.
+- A printed verdict begins with PASS if it passes, and with FAIL if it doesn't. `(sample peak judged in place of true peak)` comes next exactly when a sample peak stood in, and the line ends with the text of every failure.
+- The line is a bare `PASS` exactly when the gating mode, the loudness and a true peak all meet the spec, and no sample peak is over the ceiling.
 - Judging never overflows or panics.
 
 It's also proved that a level can be any tenth within 10^17 LU of zero, and a tolerance any from 0 to 10^17 LU, in any combination in a spec or a measurement. And `json.try_decode` is proved to read back any spec or measurement that `json.encode` wrote.
@@ -84,7 +93,7 @@ The proofs take a measurement at its word. If you put a sample peak in `true_pea
 
 These are only tested:
 - That the ban works, and that an importer has no other way to make or change a verdict. The proofs about judging cover the two functions above, so test/interface.sh fails if the package offers anything new, and test/importer.sh tries the misuses.
-- The text of each failure, with its amount, and the names that it gives the gating modes.
+- The text of each failure, with its amount, and the names that it gives the gating modes. That includes the words that mark a printed verdict whose peaks disagree.
 - The names in JSON, and what `json.decode_strict` accepts and refuses.
 
 The ranges of levels and tolerances are checked at run time, as they come in.

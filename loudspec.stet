@@ -54,6 +54,7 @@ pub type Failure =
   | too_loud(by: Lu)
   | true_peak_over(by: Lu)
   | sample_peak_over(by: Lu)
+  | peaks_disagree(by: Lu)  // The sample peak is over the ceiling, and the true peak isn't.
   | no_true_peak
 
 Failure is Shown {
@@ -64,6 +65,7 @@ Failure is Shown {
       :too_loud(by) => "loudness {by} LU over the upper limit"
       :true_peak_over(by) => "true peak {by} dB over the ceiling"
       :sample_peak_over(by) => "sample peak {by} dB over the ceiling"
+      :peaks_disagree(by) => "sample peak {by} dB over the ceiling, which contradicts the true peak"
       :no_true_peak => "no true-peak reading"
     }
   }
@@ -72,7 +74,8 @@ Failure is Shown {
 // Only this module can make or change a verdict, so a caller can't drop a failure or the mark.
 pub type Verdict {
   pub readonly failures: List<Failure>,
-  // The sample peak was judged in place of a missing true peak, whether it passed or failed.
+  // The verdict relied on the sample peak. Either that was judged in place of a missing true peak,
+  // whether it passed or failed, or it contradicted the true peak.
   pub readonly used_sample_peak: Bool,
 }
 
@@ -83,12 +86,17 @@ Verdict is Shown {
     // People act on the printed line, so it has to say all that the verdict does.
     claim result.starts_with(if @failures.size == 0 { "PASS" } else { "FAIL" })
     claim result[4..].starts_with(" (sample peak judged in place of true peak)")
-      == @used_sample_peak
+      == (@used_sample_peak and not @failures.any(failure => failure is :peaks_disagree(_)))
     claim result.ends_with(@failures.map(failure => failure.text()).join("; "))
 
-    mark = if @used_sample_peak { " (sample peak judged in place of true peak)" } else { "" }
+    // If the peaks disagree, nothing stood in, and that failure's own words are the mark.
+    stood_in = @used_sample_peak and not @failures.any(failure => failure is :peaks_disagree(_))
+    mark = if stood_in { " (sample peak judged in place of true peak)" } else { "" }
     if @passes() { return "PASS{mark}" }
-    "FAIL{mark}: {@failures.map(failure => failure.text()).join("; ")}"
+    line = "FAIL{mark}: {@failures.map(failure => failure.text()).join("; ")}"
+    prove if not stood_in { line[4] == ':' }  // So no failure's text can be taken for the mark.
+
+    line
   }
 }
 
@@ -99,17 +107,13 @@ pub fn Verdict.passes(self) -> Bool {
 }
 
 // Judges every item of a measurement, and lists those that fail. A measurement with no true peak
-// fails, whatever its sample peak is.
+// fails, whatever its sample peak is. So does one with either peak over the ceiling.
 pub fn judge(spec: Spec, measurement: Measurement) -> Verdict {
-  claim not result.used_sample_peak
+  claim result.used_sample_peak == peaks_disagree(spec, measurement)
   claim lists_every_failure(result, spec, measurement)
 
-  verdict_for(
-    spec,
-    measurement,
-    true_peak_failure(spec, measurement.true_peak),
-    used_sample_peak: false,
-  )
+  failure = true_peak_failure(spec, measurement)
+  verdict_for(spec, measurement, failure, used_sample_peak: failure is some(:peaks_disagree(_)))
 }
 
 // Like `judge`, but if there's a sample peak and no true peak, it holds the sample peak to the
@@ -118,7 +122,8 @@ pub restricted fn judge_allowing_sample_peak(spec: Spec, measurement: Measuremen
   weakens "A file with no true-peak reading can pass, though it may go over the ceiling between samples."
 
   claim result.used_sample_peak
-    == (measurement.true_peak is none and measurement.sample_peak is not none)
+    == ((measurement.true_peak is none and measurement.sample_peak is not none)
+      or peaks_disagree(spec, measurement))
   claim lists_every_failure(result, spec, measurement)
 
   if measurement.true_peak is none and measurement.sample_peak is some(peak) {
@@ -154,10 +159,15 @@ fn loudness_failure(spec: Spec, loudness: Level) -> Failure? {
   none
 }
 
-fn true_peak_failure(spec: Spec, true_peak: Level?) -> Failure? {
-  peak = true_peak else return :no_true_peak
+fn true_peak_failure(spec: Spec, measurement: Measurement) -> Failure? {
+  true_peak = measurement.true_peak else return :no_true_peak
   ceiling = spec.true_peak_ceiling
-  if peak > ceiling { :true_peak_over(by: peak - ceiling) } else { none }
+  if true_peak > ceiling { return :true_peak_over(by: true_peak - ceiling) }
+
+  // A signal's true peak is never below its sample peak, so if that's over, either the file is over
+  // or its readings are wrong. Up to the ceiling, it may be the higher one, since meters differ.
+  sample_peak = try measurement.sample_peak
+  if sample_peak > ceiling { :peaks_disagree(by: sample_peak - ceiling) } else { none }
 }
 
 fn sample_peak_failure(spec: Spec, peak: Level) -> Failure? {
@@ -166,6 +176,12 @@ fn sample_peak_failure(spec: Spec, peak: Level) -> Failure? {
 }
 
 // The claims above hold the code to these definitions, so they mustn't share anything with it.
+
+spec fn peaks_disagree(spec: Spec, measurement: Measurement) -> Bool {
+  measurement.true_peak is some(true_peak)
+    and measurement.sample_peak is some(sample_peak)
+    and true_peak <= spec.true_peak_ceiling < sample_peak
+}
 
 // Each failure that applies is listed once, and no other is listed.
 spec fn lists_every_failure(verdict: Verdict, spec: Spec, measurement: Measurement) -> Bool {
@@ -190,7 +206,11 @@ spec fn applies(
     :true_peak_over(by) =>
       by > 0 and measurement.true_peak is some(peak) and peak - by == spec.true_peak_ceiling
     :sample_peak_over(by) => used_sample_peak
+      and measurement.true_peak is none
       and by > 0
+      and measurement.sample_peak is some(peak)
+      and peak - by == spec.true_peak_ceiling
+    :peaks_disagree(by) => peaks_disagree(spec, measurement)
       and measurement.sample_peak is some(peak)
       and peak - by == spec.true_peak_ceiling
     :no_true_peak => measurement.true_peak is none and not used_sample_peak

@@ -52,14 +52,36 @@ test "a true peak may reach the ceiling, but not go over it" {
     == [:true_peak_over(by: 0.1)]
 }
 
+// The verdict on a measurement that both ways of judging have to agree about.
+fn judged_both_ways(measurement: Measurement, profile: Spec = broadcast) -> Verdict {
+  verdict = judge(profile, measurement)
+  expect judge_allowing_sample_peak(profile, measurement) == verdict
+  verdict
+}
+
+fn with_peaks(true_peak: Level?, sample_peak: Level) -> Measurement {
+  Measurement { ..on_target, true_peak, sample_peak }
+}
+
 test "a sample peak over the ceiling fails a file whose true peak isn't" {
-  // The second is a file that's 0.5 dB over, from a report whose columns were swapped.
-  measurement = each(
-    Measurement { ..on_target, true_peak: -3.0, sample_peak: 2.0 },
-    Measurement { ..on_target, true_peak: -1.2, sample_peak: -0.5 },
+  (measurement, by): (Measurement, Lu) = each(
+    (with_peaks(true_peak: -3.0, sample_peak: 2.0), 3.0),
+    (with_peaks(true_peak: -1.0, sample_peak: -0.9), 0.1),
+    (with_peaks(true_peak: -1.2, sample_peak: -0.5), 0.5),  // A report with its columns swapped.
   )
-  expect not judge(broadcast, measurement).passes()
-  expect not judge_allowing_sample_peak(broadcast, measurement).passes()
+  verdict = judged_both_ways(measurement)
+  expect not verdict.passes()
+  expect verdict.failures == [:peaks_disagree(by)] and verdict.used_sample_peak
+}
+
+test "a sample peak may be above the true peak, as far as the ceiling" {
+  verdict = judged_both_ways(with_peaks(true_peak: -1.2, sample_peak: -1.0))
+  expect "{verdict}" == "PASS" and not verdict.used_sample_peak
+}
+
+test "a true peak that's over fails unmarked, though the sample peak is over too" {
+  verdict = judged_both_ways(with_peaks(true_peak: -0.5, sample_peak: 0.3))
+  expect "{verdict}" == "FAIL: true peak 0.5 dB over the ceiling" and not verdict.used_sample_peak
 }
 
 test "a measurement with no true peak fails" {
@@ -76,7 +98,7 @@ test "every failed item is listed: gating, then loudness, then peak" {
   ]
 }
 
-test "without the opt-in, a sample peak is never judged" (sample_peak: Level) {
+test "without the opt-in, a sample peak never stands in" (sample_peak: Level) {
   verdict = judge(broadcast, Measurement { ..on_target, true_peak: none, sample_peak })
   expect verdict.failures == [:no_true_peak] and not verdict.used_sample_peak
 }
@@ -90,13 +112,17 @@ test "with the opt-in, a sample peak stands in, and the verdict is marked either
   expect failed.failures == [:sample_peak_over(by: 0.1)] and failed.used_sample_peak
 }
 
-test "with the opt-in, a true peak still decides" (sample_peak: Level) {
+test "with the opt-in, a sample peak never replaces a true peak" (sample_peak: Level) {
   over =
     judge_allowing_sample_peak(broadcast, Measurement { ..on_target, true_peak: 0.2, sample_peak })
   expect over.failures == [:true_peak_over(by: 1.2)] and not over.used_sample_peak
 
   under = judge_allowing_sample_peak(broadcast, Measurement { ..on_target, sample_peak })
-  expect under.passes() and not under.used_sample_peak
+  if sample_peak <= -1.0 {
+    expect under.passes() and not under.used_sample_peak
+  } else {
+    expect under.failures == [:peaks_disagree(by: sample_peak + 1.0)] and under.used_sample_peak
+  }
 }
 
 test "with the opt-in, a measurement with neither peak fails" {
@@ -123,6 +149,8 @@ test "levels at opposite ends of the range are judged exactly" {
   lowest_ceiling = Spec { ..broadcast, true_peak_ceiling: bottom }
   expect judge(lowest_ceiling, Measurement { ..on_target, true_peak: top }).failures
     == [:true_peak_over(by: 200_000_000_000_000_000)]
+  expect judged_both_ways(with_peaks(true_peak: bottom, sample_peak: top), lowest_ceiling).failures
+    == [:peaks_disagree(by: 200_000_000_000_000_000)]
 }
 
 test "the widest tolerance still has exact edges" {
@@ -172,6 +200,31 @@ test "a printed verdict keeps its mark and every failure, however many there are
       + "sample peak 1.0 dB over the ceiling"
 }
 
+test "if the peaks disagree, the failure's own words are the printed mark" {
+  alone = judged_both_ways(with_peaks(true_peak: -3.0, sample_peak: 2.0))
+  expect "{alone}" == "FAIL: sample peak 3.0 dB over the ceiling, which contradicts the true peak"
+
+  last = judged_both_ways(Measurement {
+    loudness: -19.8,
+    gating: :dialogue_gated,
+    true_peak: -1.2,
+    sample_peak: -0.5,
+  })
+
+  expect last.used_sample_peak
+  expect "{last}"
+    == "FAIL: measured dialogue-gated instead of level-gated; loudness 2.7 LU over the upper limit; "
+      + "sample peak 0.5 dB over the ceiling, which contradicts the true peak"
+}
+
+test "a sample peak that's over has nothing to contradict if there's no true peak" {
+  measurement = with_peaks(true_peak: none, sample_peak: 2.0)
+  strict = judge(broadcast, measurement)
+  expect "{strict}" == "FAIL: no true-peak reading" and not strict.used_sample_peak
+  expect "{judge_allowing_sample_peak(broadcast, measurement)}"
+    == "FAIL (sample peak judged in place of true peak): sample peak 3.0 dB over the ceiling"
+}
+
 test "a gating failure says which mode was measured, and which was required" {
   modes = [
     (Gating.ungated, "ungated"),
@@ -197,6 +250,8 @@ test "a failure prints its exact amount" (tenths: Tenths) {
   expect "{Failure.too_loud(by)}" == "loudness {amount} LU over the upper limit"
   expect "{Failure.true_peak_over(by)}" == "true peak {amount} dB over the ceiling"
   expect "{Failure.sample_peak_over(by)}" == "sample peak {amount} dB over the ceiling"
+  expect "{Failure.peaks_disagree(by)}"
+    == "sample peak {amount} dB over the ceiling, which contradicts the true peak"
 }
 
 const broadcast_json = `{"target":-23.0,"tolerance_below":1.0,"tolerance_above":0.5,`

@@ -25,11 +25,15 @@ spec fn faults_the_loudness(verdict: Verdict) -> Bool {
   any failure in verdict.failures { failure is :too_quiet(_) | :too_loud(_) }
 }
 
+spec fn says_a_sample_peak_stood_in(verdict: Verdict) -> Bool {
+  "{verdict}"[4..].starts_with(" (sample peak judged in place of true peak)")
+}
+
 spec fn place_in_list(failure: Failure) -> Int {
   match failure {
     :wrong_gating(_, _) => 1
     :too_quiet(_) | :too_loud(_) => 2
-    :true_peak_over(_) | :sample_peak_over(_) | :no_true_peak => 3
+    :true_peak_over(_) | :sample_peak_over(_) | :peaks_disagree(_) | :no_true_peak => 3
   }
 }
 
@@ -76,8 +80,9 @@ pub proof fn tolerance_edges_are_inclusive(spec: Spec, measurement: Measurement)
 
 // No bad file is accepted, and no good one is turned away.
 pub proof fn passes_exactly_when_the_spec_is_met(spec: Spec, measurement: Measurement) {
-  spec loudness_is_good =
-    measurement.gating == spec.gating and is_within_tolerance(spec, measurement.loudness)
+  spec nothing_is_out_of_spec = measurement.gating == spec.gating
+    and is_within_tolerance(spec, measurement.loudness)
+    and not has_a_peak_over_the_ceiling(spec, measurement)
   spec best_peak = if measurement.true_peak is none {
     measurement.sample_peak
   } else {
@@ -85,9 +90,9 @@ pub proof fn passes_exactly_when_the_spec_is_met(spec: Spec, measurement: Measur
   }
 
   claim judge(spec, measurement).passes()
-    == (loudness_is_good and is_within_ceiling(spec, measurement.true_peak))
+    == (nothing_is_out_of_spec and is_within_ceiling(spec, measurement.true_peak))
   claim judge_allowing_sample_peak(spec, measurement).passes()
-    == (loudness_is_good and is_within_ceiling(spec, best_peak))
+    == (nothing_is_out_of_spec and is_within_ceiling(spec, best_peak))
 }
 
 // A desk never sends out a file that its meter said was over, whichever reading said so.
@@ -110,9 +115,31 @@ pub proof fn an_unmarked_verdict_is_the_strict_one(spec: Spec, measurement: Meas
   claim verdict.used_sample_peak or verdict == judge(spec, measurement)
 }
 
-// With the law above, this says that no unmarked verdict relied on a sample peak.
-pub proof fn the_strict_verdict_ignores_the_sample_peak(spec: Spec, measurement: Measurement) {
-  claim judge(spec, measurement) == judge(spec, Measurement { ..measurement, sample_peak: none })
+// No verdict relies on a sample peak without being marked.
+pub proof fn an_unmarked_verdict_ignores_the_sample_peak(spec: Spec, measurement: Measurement) {
+  spec strict = judge(spec, measurement)
+  spec opted_in = judge_allowing_sample_peak(spec, measurement)
+  spec without_it = judge(spec, Measurement { ..measurement, sample_peak: none })
+
+  claim strict.used_sample_peak or strict == without_it
+  claim opted_in.used_sample_peak or opted_in == without_it
+}
+
+// An importer that bans the opt-in relies on this.
+pub proof fn a_sample_peak_never_rescues_a_strict_failure(spec: Spec, measurement: Measurement) {
+  spec without_it = judge(spec, Measurement { ..measurement, sample_peak: none })
+
+  claim if not without_it.passes() { not judge(spec, measurement).passes() }
+}
+
+// The printed line never says that a true peak was missing when it wasn't, or hides that it was.
+pub proof fn a_stand_in_is_printed_exactly_when_there_was_one(
+  spec: Spec,
+  measurement: Measurement,
+) {
+  claim not says_a_sample_peak_stood_in(judge(spec, measurement))
+  claim says_a_sample_peak_stood_in(judge_allowing_sample_peak(spec, measurement))
+    == (measurement.true_peak is none and measurement.sample_peak is not none)
 }
 
 // Someone who only sees the printed line never takes a bad or unmeasured file for a good one.
@@ -120,6 +147,7 @@ pub proof fn a_bare_pass_is_printed_only_for_a_good_file(spec: Spec, measurement
   spec is_good = measurement.gating == spec.gating
     and is_within_tolerance(spec, measurement.loudness)
     and is_within_ceiling(spec, measurement.true_peak)
+    and not has_a_peak_over_the_ceiling(spec, measurement)
 
   claim ("{judge(spec, measurement)}" == "PASS") == is_good
   claim ("{judge_allowing_sample_peak(spec, measurement)}" == "PASS") == is_good

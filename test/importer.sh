@@ -47,11 +47,21 @@ expect_refusal() {
   grep -qF "$1" build.log || { cat build.log; exit 1; }
 }
 
+judge_peaks_that_disagree='
+  verdict = loudspec.judge(station, Measurement { ..archive, true_peak: -3.0, sample_peak: 2.0 })
+  Console.print("{verdict.used_sample_peak}")'
+peaks_disagree='true
+FAIL: sample peak 3.0 dB over the ceiling, which contradicts the true peak'
+
 write_main judge
 stet add "$package" audio/loudspec
 
 echo "A program that bans opt-outs can still judge strictly."
 expect_output "FAIL: no true-peak reading"
+
+echo "The ban doesn't let it pass peaks that disagree."
+write_main judge "$judge_peaks_that_disagree"
+expect_output "$peaks_disagree"
 
 echo "It can't use the opt-in."
 write_main judge_allowing_sample_peak
@@ -62,9 +72,14 @@ sed 's|other opt-outs|audio/loudspec.judge_allowing_sample_peak|' package.stet >
 mv edited package.stet
 expect_refusal "judge_allowing_sample_peak, which nobody may use"
 
+echo "Nor does that ban let it pass peaks that disagree."
+write_main judge "$judge_peaks_that_disagree"
+expect_output "$peaks_disagree"
+
 echo "With no ban it can, and the verdict is marked."
 sed 's|nobody may use .*|may run nothing|' package.stet > edited
 mv edited package.stet
+write_main judge_allowing_sample_peak
 expect_output "PASS (sample peak judged in place of true peak)"
 
 echo "It can't take the mark or a failure off a verdict."

@@ -3,8 +3,8 @@
 # `judge_allowing_sample_peak`, so they only protect an importer while there's no other way in.
 #
 # Before you add a line to either list, make sure that it doesn't let an importer make or change a
-# verdict, or have a sample peak judged in spite of a ban. A format for Verdict, such as Json, Bytes
-# or FromText, would let anyone read a pass from text.
+# verdict, or have a sample peak stand in for a true peak in spite of a ban. A format for Verdict,
+# such as Json, Bytes or FromText, would let anyone read a pass from text.
 set -e
 
 offered=$(mktemp)
