@@ -48,15 +48,17 @@ Meters differ by a tenth or so, so a sample peak that's above the true peak but 
 Judging is the only way to get a verdict. You can't build one, edit one or read one from JSON, so to keep a result, save the spec and the measurement, and judge them again.
 
 ## Levels
-Levels and tolerances are exact decimals with one place, and the package never rounds. If your meter gives floats, choose the rounding yourself. This returns none for NaN and the infinities:
+Levels and tolerances are exact decimals with one place, and the package never rounds. If your meter gives floats, choose the rounding yourself. These return none for NaN and the infinities:
 
 ```stet
 import audio/loudspec { Level, Lu }
 
-fn to_level(reading: F64) -> Level? { Level.of(try Lu.from_float(reading, :half_up)) }
+fn loudness_level(reading: F64) -> Level? { Level.of(try Lu.from_float(reading, :half_up)) }
+
+fn peak_level(reading: F64) -> Level? { Level.of(try Lu.from_float(reading, :half_up)) }
 ```
 
-That rounds to the nearest tenth, so a peak of -0.96 becomes -1.0, and passes a ceiling of -1.0. To fail every peak that's over, round peaks with `:ceiling`. Reject a reading that gives none: as a peak it would count as not measured, and the file could pass on its other peak.
+They round to the nearest tenth, so a peak of -0.96 becomes -1.0, and passes a ceiling of -1.0. To fail every peak that's over, round peaks with `:ceiling`. Reject a reading that gives none: as a peak it would count as not measured, and the file could pass on its other peak.
 
 Specs and measurements can be kept as JSON. `json.decode_strict<Spec>(text)` reads this one, and refuses a missing field, a negative tolerance or a level such as -23.05:
 
@@ -95,5 +97,6 @@ These are only tested:
 - That the ban works, and that an importer has no other way to make or change a verdict. The proofs about judging cover the two functions above, so test/interface.sh fails if the package offers anything new, and test/importer.sh tries the misuses.
 - The text of each failure, with its amount, and the names that it gives the gating modes. That includes the words that mark a printed verdict whose peaks disagree.
 - The names in JSON, and what `json.decode_strict` accepts and refuses.
+- The recipe for floats, which test/recipe.sh takes from this page and runs.
 
 The ranges of levels and tolerances are checked at run time, as they come in.

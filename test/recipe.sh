@@ -1,0 +1,69 @@
+#!/bin/sh
+# Copies README.md's recipe for a meter's floats into a new program, as a user would, and tests it.
+set -e
+
+package=$PWD
+program=$(mktemp -d)
+trap 'rm -rf "$program"' EXIT
+cd "$program"
+
+mkdir src
+cp "$package/package.stet" .
+
+# The recipe is the block of code that calls from_float.
+awk '
+  /^```/ { if (is_code && block ~ /from_float/) printf "%s", block; is_code = !is_code; block = ""; next }
+  { block = block $0 "\n" }
+' "$package/README.md" > src/main.stet
+printf '\nfn main() {}\n' >> src/main.stet
+
+cat > src/main.tests <<'END'
+import audio/loudspec { Measurement, Spec }
+
+const station = Spec {
+  target: -23.0,
+  tolerance_below: 1.0,
+  tolerance_above: 0.5,
+  true_peak_ceiling: -1.0,
+  gating: :level_gated,
+}
+
+const on_target = Measurement { loudness: -23.0, gating: :level_gated, true_peak: -3.0 }
+
+test "a peak that's a whole tenth stays as it is" {
+  expect peak_level(-1.0) == -1.0
+  expect peak_level(-0.3) == -0.3
+}
+
+test "a peak that's on the ceiling or just under it passes" {
+  true_peak = peak_level(each(-1.0, -1.04))
+  expect true_peak == -1.0
+  expect loudspec.judge(station, Measurement { ..on_target, true_peak }).passes()
+}
+
+test "a loudness that rounds onto the edge of the tolerance passes" {
+  loudness = loudness_level(-22.46) else panic("a finite reading was refused")
+  expect loudness == -22.5
+  expect loudspec.judge(station, Measurement { ..on_target, loudness }).passes()
+}
+
+// These reach from below any meter's floor to well over full scale.
+type Tenths = Int where -2000 <= it <= 2000
+
+test "a loudness goes to the nearest tenth, and a tie away from zero" (tenths: Tenths) {
+  for hundredths in -5..=5 {
+    reading = tenths * 10 + hundredths
+    is_outer_tie = hundredths.abs() == 5 and reading.abs() > (tenths * 10).abs()
+    nearest = if is_outer_tie { tenths + hundredths.sign() } else { tenths }
+    expect loudness_level(F64(reading) / 100.0) == Level.of(Lu.units(nearest))
+  }
+}
+
+test "NaN, the infinities and readings beyond any level give none" {
+  reading = each(0.0 / 0.0, F64.infinity(), -F64.infinity(), 2e17, -1e300)
+  expect peak_level(reading) is none and loudness_level(reading) is none
+}
+END
+
+stet add "$package" audio/loudspec
+stet test
