@@ -41,6 +41,13 @@ test "a peak that's on the ceiling or just under it passes" {
   expect loudspec.judge(station, Measurement { ..on_target, true_peak }).passes()
 }
 
+test "a peak that's over the ceiling by less than half a tenth fails" {
+  true_peak = peak_level(-0.96)
+  expect true_peak == -0.9
+  expect loudspec.judge(station, Measurement { ..on_target, true_peak }).failures
+    == [:true_peak_over(by: 0.1)]
+}
+
 test "a loudness that rounds onto the edge of the tolerance passes" {
   loudness = loudness_level(-22.46) else panic("a finite reading was refused")
   expect loudness == -22.5
