@@ -57,6 +57,22 @@ test "a loudness that rounds onto the edge of the tolerance passes" {
 // These reach from below any meter's floor to well over full scale.
 type Tenths = Int where -2000 <= it <= 2000
 
+// How far a reading is from a ceiling, in billionths of a decibel.
+type Offset = Int where -300_000_000 <= it <= 300_000_000
+
+test "a peak passes exactly when the meter's own reading is at or under the ceiling" (
+  tenths: Tenths,
+  offset: Offset,
+) {
+  destination = Spec { ..station, true_peak_ceiling: Lu.units(tenths) }
+  peak = peak_level(F64(tenths * 100_000_000 + offset) / 1e9)
+  measurement = each(
+    Measurement { ..on_target, true_peak: peak },
+    Measurement { ..on_target, true_peak: destination.true_peak_ceiling, sample_peak: peak },
+  )
+  expect loudspec.judge(destination, measurement).passes() == (offset <= 0)
+}
+
 test "a loudness goes to the nearest tenth, and a tie away from zero" (tenths: Tenths) {
   for hundredths in -5..=5 {
     reading = tenths * 10 + hundredths
