@@ -3,7 +3,6 @@
 ## Open questions
 - **Which gating modes are there?** SPEC.md names none. There are three: ungated, level-gated and dialogue-gated.
 - **Should named profiles ship with the package?** SPEC.md gives no destination's numbers, and a wrong or outdated one would pass bad files. So none ship, and callers write their own.
-- **Should a peak be rounded to the nearest tenth, or upward?** SPEC.md doesn't say, so the caller chooses. README.md's example rounds to the nearest, which lets a peak pass that's up to 0.05 dB over the ceiling. Rounding upward would fail some files that a meter displays as on the ceiling.
 
 ## Rules that must always hold
 1. A loudness passes exactly when it's at least the target minus the lower tolerance, and at most the target plus the upper one.

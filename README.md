@@ -48,17 +48,19 @@ Meters differ by a tenth or so, so a sample peak that's above the true peak but 
 Judging is the only way to get a verdict. You can't build one, edit one or read one from JSON, so to keep a result, save the spec and the measurement, and judge them again.
 
 ## Levels
-Levels and tolerances are exact decimals with one place, and the package never rounds. If your meter gives floats, choose the rounding yourself. These return none for NaN and the infinities:
+Levels and tolerances are exact decimals with one place, and the package never rounds. If your meter gives floats, round a loudness to the nearest tenth, and either peak upward to the next one. These return none for NaN and the infinities:
 
 ```stet
 import audio/loudspec { Level, Lu }
 
 fn loudness_level(reading: F64) -> Level? { Level.of(try Lu.from_float(reading, :half_up)) }
 
-fn peak_level(reading: F64) -> Level? { Level.of(try Lu.from_float(reading, :half_up)) }
+fn peak_level(reading: F64) -> Level? { Level.of(try Lu.from_float(reading, :ceiling)) }
 ```
 
-They round to the nearest tenth, so a peak of -0.96 becomes -1.0, and passes a ceiling of -1.0. To fail every peak that's over, round peaks with `:ceiling`. Reject a reading that gives none: as a peak it would count as not measured, and the file could pass on its other peak.
+A peak of -0.96 becomes -0.9, and fails a ceiling of -1.0, as it would at a destination that reads hundredths. So this fails some files that a meter displays as on the ceiling.
+
+Reject a reading that gives none: as a peak it would count as not measured, and the file could pass on its other peak.
 
 Specs and measurements can be kept as JSON. `json.decode_strict<Spec>(text)` reads this one, and refuses a missing field, a negative tolerance or a level such as -23.05:
 
