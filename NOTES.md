@@ -1,8 +1,7 @@
 # Notes
 
 ## Open questions
-- **Which gating modes are there?** SPEC.md names none. There are three: ungated, level-gated and dialogue-gated.
-- **Should named profiles ship with the package?** SPEC.md gives no destination's numbers, and a wrong or outdated one would pass bad files. So none ship, and callers write their own.
+None.
 
 ## Rules that must always hold
 1. A loudness passes exactly when it's at least the target minus the lower tolerance, and at most the target plus the upper one.
@@ -16,6 +15,7 @@
 9. A verdict that isn't marked is just what `judge` gives for that measurement with its sample peak left out.
 
 ## Other rules
+- No named profiles ship with the package. Callers write their own specs.
 - The loudness and the peak are still judged when the gating mode is wrong, and their failures are listed too.
 - A level is within 10^17 LU of zero, and a tolerance is from 0 to 10^17 LU, so that every distance can be held exactly.
 - There's no level for the minus infinity that some meters report for silence. The caller rejects such a file, or gives the meter's floor.
