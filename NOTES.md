@@ -10,12 +10,17 @@ None.
 4. A measurement with no true peak fails, unless I opted in to having its sample peak judged.
 5. A verdict that relied on a sample peak is always marked as such, in print too. If the peaks disagree, that failure's own words are the printed mark.
 6. A verdict lists every failed item and how far over or under it was, and a passing verdict lists none.
-7. An importer can only get a verdict by having a measurement judged, and can't change one. If it bans the opt-in, no sample peak stands in for a missing true peak.
+7. An importer can only get a verdict by having a measurement judged, or advice by asking for it, and can't change either. If it bans the opt-in, in either form, no sample peak stands in for a missing true peak, and it can still judge and ask for advice without the opt-in.
 8. Without the opt-in, giving a sample peak can turn a pass into a failure, but never a failure into a pass.
 9. A verdict that isn't marked is just what `judge` gives for that measurement with its sample peak left out.
+10. When advice gives a range, a gain passes exactly when it's in that range, and the advised gain is in it. A gain passes if every destination's measurement, with its loudness and peaks moved by that gain, passes its own spec.
+11. Advice gives no range only when no gain passes.
+12. Advice that relied on a sample peak is always marked, in print too. It relied on one exactly when its kind, figures, names or failures would differ with every sample peak left out.
 
 ## Other rules
 - No named profiles ship with the package. Callers write their own specs.
 - The loudness and the peak are still judged when the gating mode is wrong, and their failures are listed too.
 - A level is within 10^17 LU of zero, and a tolerance is from 0 to 10^17 LU, so that every distance can be held exactly.
 - There's no level for the minus infinity that some meters report for silence. The caller rejects such a file, or gives the meter's floor.
+- Advice's figures are exact for all levels and tolerances, even where a moved reading would be beyond the range of levels.
+- Advice knows a destination only by its name. So if a sample peak only changes which of two destinations with one name is named, the advice isn't marked.
