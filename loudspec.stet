@@ -7,6 +7,8 @@ must not panic
 
 import json { Json }
 
+part advice
+
 // A number of loudness units (or decibels), in whole tenths. It's exact, so a reading that's on the
 // edge of a tolerance is never pushed off it by rounding.
 pub type Lu = Decimal(1)

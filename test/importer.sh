@@ -98,3 +98,32 @@ expect_refusal "not-public"
 forged='`{"failures":[],"used_sample_peak":false}`'
 write_main judge "verdict = json.decode<loudspec.Verdict>($forged)" "import json"
 expect_refusal "unmet-trait"
+
+# Writes a program that asks for advice on the same file, with the further arguments $1, and then
+# does $2. $3 is another import, if it needs one.
+write_advice_main() {
+  write_main judge "
+  destination = loudspec.Destination { name: \"station\", spec: station, measurement: archive }
+  var advice = loudspec.advise([destination]$1) else return
+  $2
+  Console.print(\"{advice}\")" "$3"
+}
+
+expect_advice() {
+  expect_output "$1
+FAIL: no true-peak reading"
+}
+
+echo "It can ask for advice."
+write_advice_main
+expect_advice "MEASURE AGAIN: no true-peak reading for station"
+
+echo "It can't change advice, or make its own, by hand or from JSON."
+write_advice_main "" "advice.remedy = :no_change(0, 0)"
+expect_refusal "private-field"
+write_advice_main "" "if edit advice.remedy is :measure_again(failures) { failures.clear() }"
+expect_refusal "private-field"
+write_advice_main "" "advice = loudspec.Advice { ..advice, remedy: :no_change(0, 0) }"
+expect_refusal "private-field"
+write_advice_main "" 'advice = json.decode<loudspec.Advice>(`{}`)' "import json"
+expect_refusal "unmet-trait"

@@ -1,10 +1,10 @@
 #!/bin/sh
-# Checks that importers are offered these names, and no others. The claims are about `judge` and
-# `judge_allowing_sample_peak`, so they only protect an importer while there's no other way in.
+# Checks that importers are offered these names, and no others. The claims are about the functions
+# listed here, so they only protect an importer while there's no other way in.
 #
 # Before you add a line to either list, make sure that it doesn't let an importer make or change a
-# verdict, or have a sample peak stand in for a true peak in spite of a ban. A format for Verdict,
-# such as Json, Bytes or FromText, would let anyone read a pass from text.
+# verdict or advice, or have a sample peak stand in for a true peak in spite of a ban. A format for
+# Verdict or Advice, such as Json, Bytes or FromText, would let anyone read a pass from text.
 set -e
 
 offered=$(mktemp)
@@ -30,13 +30,25 @@ Verdict is Shown
 pub fn Verdict.passes(self) -> Bool
 pub fn judge(spec: Spec, measurement: Measurement) -> Verdict
 pub restricted fn judge_allowing_sample_peak(spec: Spec, measurement: Measurement) -> Verdict
+
+advice.stet (part of loudspec)
+pub data Destination { name: Text, spec: Spec, measurement: Measurement }
+pub data NamedFailure { name: Text, failure: Failure }
+pub type Remedy =
+pub type Advice { pub readonly remedy: Remedy }
+Advice is Shown
+pub fn advise(destinations: [Destination]) -> Advice?
 END
 
 # The list above leaves out some traits that importers can use, such as FromText.
-echo "These are a verdict's traits."
-stet doc loudspec.Verdict | grep -oE '^(pub )?Verdict is [A-Za-z_.]+' > "$offered"
+echo "These are the traits of a verdict and of advice."
+for type in Verdict Advice; do
+  stet doc "loudspec.$type" | grep -oE "^(pub )?$type is [A-Za-z_.]+"
+done > "$offered"
 
 diff -u - "$offered" <<'END'
 Verdict is Equal
 Verdict is Shown
+Advice is Equal
+Advice is Shown
 END

@@ -1,0 +1,121 @@
+// Advises the gain that makes one master pass at all of its destinations.
+
+part of loudspec
+
+// A place that a master is going to. Each has its own measurement of the master, since
+// destinations may gate differently.
+pub data Destination { name: Text, spec: Spec, measurement: Measurement }
+
+// A failure that no gain can mend, and the name of the destination that it's for.
+pub data NamedFailure { name: Text, failure: Failure }
+
+// What to do with a master. It's the first of these that applies.
+pub type Remedy =
+  | measure_again(failures: List<NamedFailure>)
+  // No gain puts every loudness within its tolerance.
+  | separate_masters(needs_most: Text, at_least: Lu, allows_least: Text, at_most: Lu)
+  // The lowest gain that suits every loudness leaves a peak over its ceiling.
+  | limit(gain: Lu, over_by: Lu, name: Text)
+  | no_change(lowest: Lu, highest: Lu)
+  | gain(gain: Lu, lowest: Lu, highest: Lu)
+
+// Only this module can make or change advice.
+pub type Advice { pub readonly remedy: Remedy }
+
+Advice is Equal
+
+// Predicts which gains would make a master pass at every destination. Returns none if there are no
+// destinations.
+pub fn advise(destinations: [Destination]) -> Advice? {
+  Advice { remedy: try remedy_for(destinations) }
+}
+
+// Where destinations tie, `min_by` and `max_by` give the earliest.
+fn remedy_for(destinations: [Destination]) -> Remedy? {
+  failures = destinations.flat_map(unmendable_failures)
+  if not failures.is_empty() { return :measure_again(failures) }
+
+  neediest = try destinations.max_by(least_gain)
+  strictest = try destinations.min_by(most_gain)
+  lowest = least_gain(neediest)
+  at_most = most_gain(strictest)
+  if lowest > at_most {
+    return :separate_masters(neediest.name, at_least: lowest, strictest.name, at_most)
+  }
+
+  hottest = try destinations.min_by(headroom)
+  if lowest > headroom(hottest) {
+    return :limit(gain: lowest, over_by: lowest - headroom(hottest), hottest.name)
+  }
+
+  highest = min(at_most, headroom(hottest))
+  if lowest <= 0 <= highest { return :no_change(lowest, highest) }
+
+  lowest_aim = gain_to_target(try destinations.min_by(gain_to_target))
+  highest_aim = gain_to_target(try destinations.max_by(gain_to_target))
+  aim = (lowest_aim + highest_aim).div(2, :floor)
+  :gain(aim.clamp(lowest, highest), lowest, highest)
+}
+
+fn unmendable_failures(destination: Destination) -> List<NamedFailure> {
+  Destination { name, spec, measurement } = destination
+  var failures = List<NamedFailure>()
+  if gating_failure(spec, measurement.gating) is some(failure) {
+    failures.push(NamedFailure { name, failure })
+  }
+
+  if measurement.true_peak is none { failures.push(NamedFailure { name, failure: :no_true_peak }) }
+  failures
+}
+
+fn gain_to_target(destination: Destination) -> Lu {
+  destination.spec.target - destination.measurement.loudness
+}
+
+fn least_gain(destination: Destination) -> Lu {
+  gain_to_target(destination) - destination.spec.tolerance_below
+}
+
+fn most_gain(destination: Destination) -> Lu {
+  gain_to_target(destination) + destination.spec.tolerance_above
+}
+
+// The gain that puts the true peak on the ceiling.
+fn headroom(destination: Destination) -> Lu {
+  require destination.measurement.true_peak is not none
+
+  peak = destination.measurement.true_peak else never
+  destination.spec.true_peak_ceiling - peak
+}
+
+Advice is Shown {
+  fn text(self) -> Text { "{heading(@remedy)}: {details(@remedy)}" }
+}
+
+fn heading(remedy: Remedy) -> Str {
+  match remedy {
+    :measure_again(_) => "MEASURE AGAIN"
+    :separate_masters(_, _, _, _) => "SEPARATE MASTERS"
+    :limit(_, _, _) => "LIMIT"
+    :no_change(_, _) => "NO CHANGE"
+    :gain(_, _, _) => "GAIN"
+  }
+}
+
+fn details(remedy: Remedy) -> Text {
+  match remedy {
+    :measure_again(failures) => failures.map(named => "{named.failure} for {named.name}").join("; ")
+    :separate_masters(needs_most, at_least, allows_least, at_most) =>
+      "{needs_most} needs at least {signed(at_least)} dB, "
+        + "but {allows_least} allows at most {signed(at_most)} dB"
+    :limit(gain, over_by, name) =>
+      "after {signed(gain)} dB, the peak is {over_by} dB over the ceiling for {name}"
+    :no_change(lowest, highest) => "{signed(lowest)} to {signed(highest)} dB passes"
+    :gain(gain, lowest, highest) =>
+      "{signed(gain)} dB ({signed(lowest)} to {signed(highest)} dB passes)"
+  }
+}
+
+fn signed(gain: Lu) -> Text {
+  if gain > 0 { "+{gain}" } else { "{gain}" }
+}

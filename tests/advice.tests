@@ -1,0 +1,155 @@
+import loudspec { Advice, Destination, Level, Measurement, NamedFailure, Spec, advise }
+
+const station = Spec {
+  target: -23.0,
+  tolerance_below: 1.0,
+  tolerance_above: 0.5,
+  true_peak_ceiling: -1.0,
+  gating: :level_gated,
+}
+
+const cable = Spec {
+  target: -24.0,
+  tolerance_below: 2.0,
+  tolerance_above: 2.0,
+  true_peak_ceiling: -2.0,
+  gating: :level_gated,
+}
+
+const stream = Spec { ..station, target: -14.0, tolerance_above: 1.0 }
+const film = Spec { ..cable, target: -27.0, gating: :dialogue_gated }
+
+const specs = Map.of_pairs([
+  ("station", station),
+  ("relay", station),
+  ("cable", cable),
+  ("stream", stream),
+  ("film", film),
+])
+
+// Gives each of these destinations the same level-gated measurement.
+fn going_to(
+  names: [Str],
+  loudness: Level,
+  true_peak: Level?,
+  sample_peak: Level? = none,
+) -> List<Destination> {
+  measurement = Measurement { loudness, gating: :level_gated, true_peak, sample_peak }
+  names.map(name => Destination { name, spec: specs[name], measurement })
+}
+
+fn advice_for(destinations: [Destination]) -> Advice {
+  advise(destinations) else panic("there's no advice")
+}
+
+fn line_for(destinations: [Destination]) -> Text { "{advice_for(destinations)}" }
+
+test "a loud master is brought to its target" {
+  advice = advice_for(going_to(["station"], loudness: -19.8, true_peak: 0.3))
+  expect advice.remedy == :gain(-3.2, lowest: -4.2, highest: -2.7)
+  expect "{advice}" == "GAIN: -3.2 dB (-4.2 to -2.7 dB passes)"
+}
+
+test "a master that passes is left alone, even on an edge" {
+  advice = advice_for(going_to(["station"], loudness: -22.5, true_peak: -1.0))
+  expect advice.remedy == :no_change(lowest: -1.5, highest: 0)
+  expect "{advice}" == "NO CHANGE: -1.5 to 0.0 dB passes"
+  expect line_for(going_to(["station"], loudness: -24.0, true_peak: -6.0))
+    == "NO CHANGE: 0.0 to +1.5 dB passes"
+}
+
+test "a quiet master is raised only as far as its peak allows" {
+  expect line_for(going_to(["station"], loudness: -26.0, true_peak: -3.5))
+    == "GAIN: +2.5 dB (+2.0 to +2.5 dB passes)"
+  expect line_for(going_to(["station"], loudness: -26.0, true_peak: -3.0))
+    == "GAIN: +2.0 dB (+2.0 to +2.0 dB passes)"
+}
+
+test "a master needs limiting if the least gain leaves a peak over" {
+  expect line_for(going_to(["station"], loudness: -26.0, true_peak: -1.5))
+    == "LIMIT: after +2.0 dB, the peak is 1.5 dB over the ceiling for station"
+  expect line_for(going_to(["station"], loudness: -24.0, true_peak: -0.9))
+    == "LIMIT: after 0.0 dB, the peak is 0.1 dB over the ceiling for station"
+}
+
+test "limiting names the peak that's furthest over, and the earliest of a tie" {
+  advice = advice_for(going_to(["station", "cable"], loudness: -26.0, true_peak: -1.5))
+  expect advice.remedy == :limit(gain: 2.0, over_by: 2.5, name: "cable")
+  expect "{advice}" == "LIMIT: after +2.0 dB, the peak is 2.5 dB over the ceiling for cable"
+  expect line_for(going_to(["relay", "station"], loudness: -26.0, true_peak: -1.5))
+    == "LIMIT: after +2.0 dB, the peak is 1.5 dB over the ceiling for relay"
+}
+
+fn station_and_film(loudness: Level, dialogue: Level) -> List<Destination> {
+  measurement = Measurement { loudness: dialogue, gating: :dialogue_gated, true_peak: -4.0 }
+  going_to(["station"], loudness, true_peak: -4.0)
+    + [Destination { name: "film", spec: film, measurement }]
+}
+
+test "the aim is halfway between the targets, or the tenth below" {
+  expect line_for(station_and_film(loudness: -20.0, dialogue: -23.5))
+    == "GAIN: -3.3 dB (-4.0 to -2.5 dB passes)"
+  expect line_for(station_and_film(loudness: -24.5, dialogue: -29.0))
+    == "GAIN: +1.7 dB (+0.5 to +2.0 dB passes)"
+}
+
+test "an aim that's below the range gives the lowest gain that passes" {
+  expect line_for(station_and_film(loudness: -20.0, dialogue: -21.2))
+    == "GAIN: -4.0 dB (-4.0 to -3.8 dB passes)"
+}
+
+test "tolerances that don't overlap need separate masters, and a tie names the earliest" {
+  advice = advice_for(going_to(["station", "relay", "stream"], loudness: -20.0, true_peak: 0.5))
+  expect advice.remedy == :separate_masters(
+    needs_most: "stream",
+    at_least: 5.0,
+    allows_least: "station",
+    at_most: -2.5,
+  )
+  expect "{advice}"
+    == "SEPARATE MASTERS: stream needs at least +5.0 dB, but station allows at most -2.5 dB"
+  expect line_for(going_to(["stream", "relay", "station"], loudness: -20.0, true_peak: 0.5))
+    == "SEPARATE MASTERS: stream needs at least +5.0 dB, but relay allows at most -2.5 dB"
+}
+
+test "every failure that a gain can't mend is listed, gating first" {
+  advice =
+    advice_for(going_to(["station", "film"], loudness: -20.0, true_peak: none, sample_peak: -4.0))
+  expect advice.remedy == :measure_again([
+    NamedFailure { name: "station", failure: :no_true_peak },
+    NamedFailure { name: "film", failure: :wrong_gating(:dialogue_gated, measured: :level_gated) },
+    NamedFailure { name: "film", failure: :no_true_peak },
+  ])
+  expect "{advice}"
+    == "MEASURE AGAIN: no true-peak reading for station; "
+      + "measured level-gated instead of dialogue-gated for film; no true-peak reading for film"
+}
+
+test "names are printed as given, and may repeat" (any_name: Text) {
+  name: Text = each(any_name, "", " Télé \"2\": a;\n")
+  unmeasured = Measurement { loudness: -23.0, gating: :level_gated }
+  destination = Destination { name, spec: station, measurement: unmeasured }
+  expect line_for([destination, destination])
+    == "MEASURE AGAIN: no true-peak reading for " + name + "; no true-peak reading for " + name
+}
+
+const top: Level = 100_000_000_000_000_000
+const bottom: Level = -100_000_000_000_000_000
+
+fn edge(target: Level, true_peak_ceiling: Level, loudness: Level, true_peak: Level) -> Destination {
+  Destination {
+    name: "edge",
+    spec: Spec { ..station, target, tolerance_below: 0, tolerance_above: 0, true_peak_ceiling },
+    measurement: Measurement { loudness, gating: :level_gated, true_peak },
+  }
+}
+
+test "figures are exact where a moved reading would be beyond the range of levels" {
+  expect line_for([edge(target: top, true_peak_ceiling: bottom, loudness: bottom, true_peak: top)])
+    == "LIMIT: after +200000000000000000.0 dB, "
+      + "the peak is 400000000000000000.0 dB over the ceiling for edge"
+  expect line_for([edge(target: bottom, true_peak_ceiling: top, loudness: top, true_peak: bottom)])
+    == "GAIN: -200000000000000000.0 dB (-200000000000000000.0 to -200000000000000000.0 dB passes)"
+}
+
+test "an empty list gets no advice" { expect advise([]) is none }
