@@ -19,18 +19,40 @@ pub type Remedy =
   | no_change(lowest: Lu, highest: Lu)
   | gain(gain: Lu, lowest: Lu, highest: Lu)
 
-// Only this module can make or change advice.
-pub type Advice { pub readonly remedy: Remedy }
+// How advice relied on a sample peak.
+pub table Mark    | label: Str {
+  above_true_peak | "sample peak above true peak"
+}
+
+// Only this module can make or change advice, so a caller can't drop the mark.
+pub type Advice {
+  pub readonly remedy: Remedy,
+  // This is none exactly when the remedy would be the same with every sample peak left out.
+  pub readonly mark: Mark?,
+}
 
 Advice is Equal
 
 // Predicts which gains would make a master pass at every destination. Returns none if there are no
 // destinations.
 pub fn advise(destinations: [Destination]) -> Advice? {
-  Advice { remedy: try remedy_for(destinations) }
+  remedy = try remedy_for(destinations.map(with_counted_peak))
+  Advice { remedy, mark: if remedy_for(destinations) == remedy { none } else { :above_true_peak } }
 }
 
-// Where destinations tie, `min_by` and `max_by` give the earliest.
+// Puts the peak that counts in the true peak's place.
+fn with_counted_peak(destination: Destination) -> Destination {
+  measurement = destination.measurement
+  sample_peak = measurement.sample_peak else return destination
+  true_peak = measurement.true_peak else return destination
+  Destination {
+    ..destination,
+    measurement: Measurement { ..measurement, true_peak: max(true_peak, sample_peak) },
+  }
+}
+
+// This never reads a sample peak, so it also says what the remedy would be without them. Where
+// destinations tie, `min_by` and `max_by` give the earliest.
 fn remedy_for(destinations: [Destination]) -> Remedy? {
   failures = destinations.flat_map(unmendable_failures)
   if not failures.is_empty() { return :measure_again(failures) }
@@ -89,7 +111,10 @@ fn headroom(destination: Destination) -> Lu {
 }
 
 Advice is Shown {
-  fn text(self) -> Text { "{heading(@remedy)}: {details(@remedy)}" }
+  fn text(self) -> Text {
+    printed_mark = if @mark is some(mark) { " ({mark.label})" } else { "" }
+    "{heading(@remedy)}{printed_mark}: {details(@remedy)}"
+  }
 }
 
 fn heading(remedy: Remedy) -> Str {

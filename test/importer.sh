@@ -121,6 +121,8 @@ expect_advice "MEASURE AGAIN: no true-peak reading for station"
 echo "It can't change advice, or make its own, by hand or from JSON."
 write_advice_main "" "advice.remedy = :no_change(0, 0)"
 expect_refusal "private-field"
+write_advice_main "" "advice.mark = none"
+expect_refusal "private-field"
 write_advice_main "" "if edit advice.remedy is :measure_again(failures) { failures.clear() }"
 expect_refusal "private-field"
 write_advice_main "" "advice = loudspec.Advice { ..advice, remedy: :no_change(0, 0) }"

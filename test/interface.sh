@@ -35,7 +35,8 @@ advice.stet (part of loudspec)
 pub data Destination { name: Text, spec: Spec, measurement: Measurement }
 pub data NamedFailure { name: Text, failure: Failure }
 pub type Remedy =
-pub type Advice { pub readonly remedy: Remedy }
+pub table Mark    | label: Str {
+pub type Advice {
 Advice is Shown
 pub fn advise(destinations: [Destination]) -> Advice?
 END

@@ -125,6 +125,44 @@ test "every failure that a gain can't mend is listed, gating first" {
       + "measured level-gated instead of dialogue-gated for film; no true-peak reading for film"
 }
 
+test "a sample peak that's above the true peak counts, and marks the advice that it changes" {
+  advice = advice_for(going_to(["station"], loudness: -23.0, true_peak: -1.2, sample_peak: -0.5))
+  expect advice.mark == :above_true_peak
+  expect "{advice}" == "GAIN (sample peak above true peak): -0.5 dB (-1.0 to -0.5 dB passes)"
+
+  // Here it only narrows the range, though the verdict is a bare PASS.
+  expect line_for(going_to(["station"], loudness: -23.0, true_peak: -1.3, sample_peak: -1.2))
+    == "NO CHANGE (sample peak above true peak): -1.0 to +0.2 dB passes"
+  expect line_for(going_to(["station"], loudness: -26.0, true_peak: -1.5, sample_peak: -1.4))
+    == "LIMIT (sample peak above true peak): "
+      + "after +2.0 dB, the peak is 1.6 dB over the ceiling for station"
+}
+
+test "a sample peak that changes nothing leaves no mark" {
+  (destinations, line) = each(
+    (going_to(["station"], -23.0, -6.0, sample_peak: -5.9), "NO CHANGE: -1.0 to +0.5 dB passes"),
+    (going_to(["station"], -23.0, -1.2, sample_peak: -1.3), "NO CHANGE: -1.0 to +0.2 dB passes"),
+    (
+      going_to(["station", "stream"], -20.0, -3.0, sample_peak: 2.0),
+      "SEPARATE MASTERS: stream needs at least +5.0 dB, but station allows at most -2.5 dB",
+    ),
+    (
+      going_to(["film"], -27.0, -3.0, sample_peak: 2.0),
+      "MEASURE AGAIN: measured level-gated instead of dialogue-gated for film",
+    ),
+  )
+  expect advice_for(destinations).mark is none and line_for(destinations) == line
+}
+
+test "a sample peak that only breaks a tie marks the advice if the name changes" {
+  second = going_to(["station"], loudness: -26.0, true_peak: -1.5)
+  expect line_for(going_to(["relay"], -26.0, true_peak: -1.6, sample_peak: -1.5) + second)
+    == "LIMIT (sample peak above true peak): "
+      + "after +2.0 dB, the peak is 1.5 dB over the ceiling for relay"
+  expect line_for(going_to(["station"], -26.0, true_peak: -1.6, sample_peak: -1.5) + second)
+    == "LIMIT: after +2.0 dB, the peak is 1.5 dB over the ceiling for station"
+}
+
 test "names are printed as given, and may repeat" (any_name: Text) {
   name: Text = each(any_name, "", " Télé \"2\": a;\n")
   unmeasured = Measurement { loudness: -23.0, gating: :level_gated }
