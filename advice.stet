@@ -21,7 +21,8 @@ pub type Remedy =
 
 // How advice relied on a sample peak.
 pub table Mark    | label: Str {
-  above_true_peak | "sample peak above true peak"
+  stood_in        | "sample peak judged in place of true peak"
+  above_true_peak | "sample peak above true peak"  // None stood in.
 }
 
 // Only this module can make or change advice, so a caller can't drop the mark.
@@ -35,20 +36,46 @@ Advice is Equal
 
 // Predicts which gains would make a master pass at every destination. Returns none if there are no
 // destinations.
-pub fn advise(destinations: [Destination]) -> Advice? {
-  remedy = try remedy_for(destinations.map(with_counted_peak))
+//
+// To let a sample peak stand in for a missing true peak, pass `judge_allowing_sample_peak` as
+// `judged_by`, which decides nothing else.
+pub fn advise(
+  destinations: [Destination],
+  // An importer's ban names that function, so the importer has to be the one to name it here. The
+  // ban would miss a second opt-in, and would refuse the whole package if this module called it.
+  judged_by: pure fn(Spec, Measurement) -> Verdict = judge,
+) -> Advice? {
+  counted = destinations.map(destination => with_counted_peak(destination, judged_by))
+  remedy = try remedy_for(counted)
+  if destinations.any(destination => stands_in(destination, judged_by)) {
+    return Advice { remedy, mark: :stood_in }
+  }
+
   Advice { remedy, mark: if remedy_for(destinations) == remedy { none } else { :above_true_peak } }
 }
 
-// Puts the peak that counts in the true peak's place.
-fn with_counted_peak(destination: Destination) -> Destination {
+// Only the opt-in gives a verdict with a stand-in, so no function of an importer's own can get
+// around a ban.
+fn stands_in(destination: Destination, judged_by: pure fn(Spec, Measurement) -> Verdict) -> Bool {
   measurement = destination.measurement
-  sample_peak = measurement.sample_peak else return destination
-  true_peak = measurement.true_peak else return destination
-  Destination {
-    ..destination,
-    measurement: Measurement { ..measurement, true_peak: max(true_peak, sample_peak) },
+  measurement.true_peak is none
+    and measurement.sample_peak is not none
+    and judged_by(destination.spec, measurement).has_stand_in()
+}
+
+// Puts the peak that counts in the true peak's place.
+fn with_counted_peak(
+  destination: Destination,
+  judged_by: pure fn(Spec, Measurement) -> Verdict,
+) -> Destination {
+  measurement = destination.measurement
+  counted = match (measurement.true_peak, measurement.sample_peak) {
+    (some(true_peak), some(sample_peak)) => max(true_peak, sample_peak)
+    _ if stands_in(destination, judged_by) => measurement.sample_peak
+    else => measurement.true_peak
   }
+
+  Destination { ..destination, measurement: Measurement { ..measurement, true_peak: counted } }
 }
 
 // This never reads a sample peak, so it also says what the remedy would be without them. Where

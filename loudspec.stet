@@ -92,7 +92,7 @@ Verdict is Shown {
     claim result.ends_with(@failures.map(failure => failure.text()).join("; "))
 
     // If the peaks disagree, nothing stood in, and that failure's own words are the mark.
-    stood_in = @used_sample_peak and not @failures.any(failure => failure is :peaks_disagree(_))
+    stood_in = @has_stand_in()
     mark = if stood_in { " (sample peak judged in place of true peak)" } else { "" }
     if @passes() { return "PASS{mark}" }
     line = "FAIL{mark}: {@failures.map(failure => failure.text()).join("; ")}"
@@ -106,6 +106,11 @@ pub fn Verdict.passes(self) -> Bool {
   claim result == (@failures.size == 0)
 
   @failures.is_empty()
+}
+
+// Whether a sample peak was judged in place of a missing true peak.
+fn Verdict.has_stand_in(self) -> Bool {
+  @used_sample_peak and not @failures.any(failure => failure is :peaks_disagree(_))
 }
 
 // Judges every item of a measurement, and lists those that fail. A measurement with no true peak

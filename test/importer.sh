@@ -114,9 +114,39 @@ expect_advice() {
 FAIL: no true-peak reading"
 }
 
-echo "It can ask for advice."
-write_advice_main
-expect_advice "MEASURE AGAIN: no true-peak reading for station"
+opt_in=", judged_by: loudspec.judge_allowing_sample_peak"
+pass_off_the_sample_peak=', judged_by: (spec, measured) =>
+    loudspec.judge(spec, Measurement { ..measured, true_peak: measured.sample_peak })'
+
+# Checks that the ban $1 allows advice, and refuses the opt-in in the words $2.
+check_ban_on_advice() {
+  sed "s|may run nothing|nobody may use $1|" unbanned > package.stet
+  write_advice_main
+  expect_advice "MEASURE AGAIN: no true-peak reading for station"
+  write_advice_main "$pass_off_the_sample_peak"
+  expect_advice "MEASURE AGAIN: no true-peak reading for station"
+  write_advice_main "$opt_in"
+  expect_refusal "$2"
+  cp unbanned package.stet
+}
+
+echo "Under either ban it can ask for advice, but no sample peak stands in."
+cp package.stet unbanned
+check_ban_on_advice "other opt-outs" "refuses audio/loudspec/loudspec.judge_allowing_sample_peak"
+check_ban_on_advice audio/loudspec.judge_allowing_sample_peak \
+  "judge_allowing_sample_peak, which nobody may use"
+
+echo "With no ban it can opt in, and the advice is marked."
+write_advice_main "$opt_in"
+expect_advice "NO CHANGE (sample peak judged in place of true peak): -1.0 to +0.5 dB passes"
+
+echo "It can't lose the mark by passing a function whose answer changes."
+write_advice_main "" "var calls = 0
+  _ = loudspec.advise([destination], (spec, measured) => {
+    calls += 1
+    loudspec.judge(spec, measured)
+  })"
+expect_refusal "capture-edited"
 
 echo "It can't change advice, or make its own, by hand or from JSON."
 write_advice_main "" "advice.remedy = :no_change(0, 0)"

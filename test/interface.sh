@@ -38,7 +38,7 @@ pub type Remedy =
 pub table Mark    | label: Str {
 pub type Advice {
 Advice is Shown
-pub fn advise(destinations: [Destination]) -> Advice?
+pub fn advise(destinations: [Destination], judged_by: pure fn(Spec, Measurement) -> Verdict = judge) -> Advice?
 END
 
 # The list above leaves out some traits that importers can use, such as FromText.

@@ -1,4 +1,7 @@
-import loudspec { Advice, Destination, Level, Measurement, NamedFailure, Spec, advise }
+import loudspec {
+  Advice, Destination, Level, Measurement, NamedFailure, Spec, advise, judge,
+  judge_allowing_sample_peak,
+}
 
 const station = Spec {
   target: -23.0,
@@ -38,8 +41,18 @@ fn going_to(
   names.map(name => Destination { name, spec: specs[name], measurement })
 }
 
-fn advice_for(destinations: [Destination]) -> Advice {
+fn strict(destinations: [Destination]) -> Advice {
   advise(destinations) else panic("there's no advice")
+}
+
+fn opted_in(destinations: [Destination]) -> Advice {
+  advise(destinations, judged_by: judge_allowing_sample_peak) else panic("there's no advice")
+}
+
+// The advice, where it has to be the same with or without the opt-in.
+fn advice_for(destinations: [Destination]) -> Advice {
+  expect opted_in(destinations) == strict(destinations)
+  strict(destinations)
 }
 
 fn line_for(destinations: [Destination]) -> Text { "{advice_for(destinations)}" }
@@ -114,7 +127,7 @@ test "tolerances that don't overlap need separate masters, and a tie names the e
 
 test "every failure that a gain can't mend is listed, gating first" {
   advice =
-    advice_for(going_to(["station", "film"], loudness: -20.0, true_peak: none, sample_peak: -4.0))
+    strict(going_to(["station", "film"], loudness: -20.0, true_peak: none, sample_peak: -4.0))
   expect advice.remedy == :measure_again([
     NamedFailure { name: "station", failure: :no_true_peak },
     NamedFailure { name: "film", failure: :wrong_gating(:dialogue_gated, measured: :level_gated) },
@@ -123,6 +136,44 @@ test "every failure that a gain can't mend is listed, gating first" {
   expect "{advice}"
     == "MEASURE AGAIN: no true-peak reading for station; "
       + "measured level-gated instead of dialogue-gated for film; no true-peak reading for film"
+}
+
+test "a sample peak stands in only with the opt-in, and the advice is marked" {
+  archive = going_to(["station"], loudness: -20.0, true_peak: none, sample_peak: -4.0)
+  expect "{strict(archive)}" == "MEASURE AGAIN: no true-peak reading for station"
+  expect opted_in(archive).mark == :stood_in
+  expect "{opted_in(archive)}"
+    == "GAIN (sample peak judged in place of true peak): -3.0 dB (-4.0 to -2.5 dB passes)"
+}
+
+test "a stand-in marks advice that has no peak in its figures" {
+  expect "{opted_in(going_to(["station", "film"], -20.0, true_peak: none, sample_peak: -4.0))}"
+    == "MEASURE AGAIN (sample peak judged in place of true peak): "
+      + "measured level-gated instead of dialogue-gated for film"
+  expect "{opted_in(going_to(["station", "stream"], -20.0, true_peak: none, sample_peak: -4.0))}"
+    == "SEPARATE MASTERS (sample peak judged in place of true peak): "
+      + "stream needs at least +5.0 dB, but station allows at most -2.5 dB"
+}
+
+test "the mark is the stand-in's, though another sample peak sets the range" {
+  destinations = going_to(["station"], loudness: -23.0, true_peak: -1.2, sample_peak: -0.5)
+    + going_to(["relay"], loudness: -23.0, true_peak: none, sample_peak: -9.0)
+  expect "{opted_in(destinations)}"
+    == "GAIN (sample peak judged in place of true peak): -0.5 dB (-1.0 to -0.5 dB passes)"
+}
+
+test "with neither peak, the opt-in changes nothing" {
+  expect line_for(going_to(["station"], loudness: -23.0, true_peak: none))
+    == "MEASURE AGAIN: no true-peak reading for station"
+}
+
+test "no verdict from `judge` lets a sample peak stand in, or excuses a failure" (
+  destinations: List<Destination>,
+) {
+  // One of these passes, and the other has `used_sample_peak` set.
+  sample_peak: Level = each(-3.0, 2.0)
+  other = Measurement { loudness: -23.0, gating: :level_gated, true_peak: -3.0, sample_peak }
+  expect advise(destinations, judged_by: (_, _) => judge(station, other)) == advise(destinations)
 }
 
 test "a sample peak that's above the true peak counts, and marks the advice that it changes" {
@@ -190,4 +241,6 @@ test "figures are exact where a moved reading would be beyond the range of level
     == "GAIN: -200000000000000000.0 dB (-200000000000000000.0 to -200000000000000000.0 dB passes)"
 }
 
-test "an empty list gets no advice" { expect advise([]) is none }
+test "an empty list gets no advice" {
+  expect advise([]) is none and advise([], judged_by: judge_allowing_sample_peak) is none
+}
