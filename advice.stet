@@ -45,13 +45,28 @@ pub fn advise(
   // ban would miss a second opt-in, and would refuse the whole package if this module called it.
   judged_by: pure fn(Spec, Measurement) -> Verdict = judge,
 ) -> Advice? {
+  claim if result is some(advice) {
+    every gain: Lu {
+      offers(advice.remedy, gain) == every destination in destinations {
+        passes_on_true_peak(gain, with_counted_peak(destination, judged_by))
+      }
+    }
+  }
+
+  claim if result is some(advice) {
+    (advice.mark is none) == (remedy_for(destinations.map(without_sample_peak)) == advice.remedy)
+  }
+
   counted = destinations.map(destination => with_counted_peak(destination, judged_by))
   remedy = try remedy_for(counted)
+
+  // Without a stand-in there would be one more failure, so the remedy would always differ.
   if destinations.any(destination => stands_in(destination, judged_by)) {
     return Advice { remedy, mark: :stood_in }
   }
 
-  Advice { remedy, mark: if remedy_for(destinations) == remedy { none } else { :above_true_peak } }
+  plain_remedy = remedy_for(destinations.map(without_sample_peak))
+  Advice { remedy, mark: if plain_remedy == remedy { none } else { :above_true_peak } }
 }
 
 // Only the opt-in gives a verdict with a stand-in, so no function of an importer's own can get
@@ -78,9 +93,21 @@ fn with_counted_peak(
   Destination { ..destination, measurement: Measurement { ..measurement, true_peak: counted } }
 }
 
-// This never reads a sample peak, so it also says what the remedy would be without them. Where
-// destinations tie, `min_by` and `max_by` give the earliest.
+fn without_sample_peak(destination: Destination) -> Destination {
+  measurement = Measurement { ..destination.measurement, sample_peak: none }
+  Destination { ..destination, measurement }
+}
+
+// Goes by true peaks alone. Where destinations tie, `min_by` and `max_by` give the earliest.
 fn remedy_for(destinations: [Destination]) -> Remedy? {
+  claim if result is some(remedy) { failures_listed(remedy) == destinations.sum(failures_due) }
+  claim if result is some(remedy) {
+    every gain: Lu {
+      offers(remedy, gain)
+        == every destination in destinations { passes_on_true_peak(gain, destination) }
+    }
+  }
+
   failures = destinations.flat_map(unmendable_failures)
   if not failures.is_empty() { return :measure_again(failures) }
 
@@ -170,4 +197,33 @@ fn details(remedy: Remedy) -> Text {
 
 fn signed(gain: Lu) -> Text {
   if gain > 0 { "+{gain}" } else { "{gain}" }
+}
+
+// The claims above hold the code to these definitions, so they mustn't share anything with it.
+
+spec fn passes_on_true_peak(gain: Lu, destination: Destination) -> Bool {
+  spec = destination.spec
+  measured = destination.measurement
+  measured.gating == spec.gating
+    and spec.target - spec.tolerance_below <= measured.loudness + gain
+    and measured.loudness + gain <= spec.target + spec.tolerance_above
+    and measured.true_peak is some(peak)
+    and peak + gain <= spec.true_peak_ceiling
+}
+
+spec fn offers(remedy: Remedy, gain: Lu) -> Bool {
+  match remedy {
+    :no_change(lowest, highest) | :gain(_, lowest, highest) => lowest <= gain <= highest
+    :measure_again(_) | :separate_masters(_, _, _, _) | :limit(_, _, _) => false
+  }
+}
+
+spec fn failures_listed(remedy: Remedy) -> Int {
+  if remedy is :measure_again(failures) { failures.size } else { 0 }
+}
+
+spec fn failures_due(destination: Destination) -> Int {
+  measured = destination.measurement
+  (if measured.gating == destination.spec.gating { 0 } else { 1 })
+    + (if measured.true_peak is none { 1 } else { 0 })
 }
