@@ -223,15 +223,13 @@ pub proof fn only_an_empty_list_gets_no_advice(destinations: [Destination], opts
 }
 
 // So if advice gives no range, no gain passes.
-pub proof fn a_gain_passes_exactly_when_it_is_in_the_range(
-  destinations: [Destination],
-  opts_in: Bool,
-  gain: Lu,
-) {
-  claim if advice_for(destinations, opts_in) is some(advice) {
-    is_in_range(gain, advice) == passes_everywhere(gain, destinations, opts_in)
-  } by {
-    cases opts_in
+pub proof fn a_gain_passes_exactly_when_it_is_in_the_range(destinations: [Destination], gain: Lu) {
+  claim if advise(destinations) is some(advice) {
+    is_in_range(gain, advice) == passes_everywhere(gain, destinations, opts_in: false)
+  }
+
+  claim if advise(destinations, judged_by: judge_allowing_sample_peak) is some(advice) {
+    is_in_range(gain, advice) == passes_everywhere(gain, destinations, opts_in: true)
   }
 }
 
