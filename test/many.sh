@@ -1,0 +1,45 @@
+#!/bin/sh
+# There's no limit on destinations, so this asks a built program for advice on a million of them.
+set -e
+
+package=$PWD
+program=$(mktemp -d)
+trap 'rm -rf "$program"' EXIT
+cd "$program"
+
+mkdir src
+cp "$package/package.stet" .
+
+cat > src/main.stet <<'END'
+import audio/loudspec { Destination, Measurement, Spec }
+
+const station = Spec {
+  target: -23.0,
+  tolerance_below: 1.0,
+  tolerance_above: 0.5,
+  true_peak_ceiling: -1.0,
+  gating: :level_gated,
+}
+
+fn main() {
+  measurement = Measurement { loudness: -26.0, gating: :level_gated, sample_peak: -6.0 }
+  var destinations =
+    List.filled_by(1_000_000, i => Destination { name: i.zero_pad(6), spec: station, measurement })
+  destinations[999_999].measurement.sample_peak = -1.5
+
+  strict = loudspec.advise(destinations) else return
+  Console.print("{"{strict}".count("no true-peak reading for ")}")
+  opted_in =
+    loudspec.advise(destinations, judged_by: loudspec.judge_allowing_sample_peak) else return
+  Console.print("{opted_in}")
+}
+END
+
+stet add "$package" audio/loudspec
+stet build
+tmp/main > printed
+
+diff -u - printed <<'END'
+1000000
+LIMIT (sample peak judged in place of true peak): after +2.0 dB, the peak is 1.5 dB over the ceiling for 999999
+END
