@@ -1,6 +1,6 @@
 # loudspec
 
-A Stet package that holds loudness delivery specs as data, and judges measurements against them. A verdict lists every failed item, and how far past its limit it was. The package doesn't measure audio.
+A Stet package that holds loudness delivery specs as data, and judges measurements against them. A verdict lists every failed item, and how far past its limit it was. Advice gives the gain that would make a master pass everywhere it's going. The package doesn't measure audio.
 
 Add it to your program, where DIR is this folder:
 
@@ -47,6 +47,37 @@ Meters differ by a tenth or so, so a sample peak that's above the true peak but 
 
 Judging is the only way to get a verdict. You can't build one, edit one or read one from JSON, so to keep a result, save the spec and the measurement, and judge them again.
 
+## Advice
+`advise` takes the destinations of one master. Each has a name, a spec, and the master's measurement for it, since destinations may gate differently. An empty list gets none.
+
+```stet
+destinations = [loudspec.Destination { name: "station", spec: station, measurement: advert }]
+if loudspec.advise(destinations) is some(advice) { Console.print("{advice}") }
+```
+
+    GAIN: -3.2 dB (-4.2 to -2.7 dB passes)
+
+**Advice is a prediction, so measure the rendered file again,** above all after limiting, which lowers loudness.
+
+A gain is whole tenths of a decibel, and moves every loudness and peak by that amount. It passes if every measurement, so moved, passes its own spec. `advice.remedy` is the first of these that applies:
+
+| Remedy | When | In print |
+|-|-|-|
+| `:measure_again(failures)` | A measurement has the wrong gating mode, or no true peak and nothing standing in. Each item has a `name` and a `failure`. They're in the list's order, gating first. | `MEASURE AGAIN: no true-peak reading for station` |
+| `:separate_masters(needs_most, at_least, allows_least, at_most)` | No gain puts every loudness within its tolerance. The names and gains go by loudness alone. | `SEPARATE MASTERS: stream needs at least +5.0 dB, but station allows at most -2.5 dB` |
+| `:limit(gain, over_by, name)` | Some gain suits every loudness, but none passes. It has the lowest that suits, and the peak that's then furthest over. | `LIMIT: after +2.0 dB, the peak is 1.5 dB over the ceiling for station` |
+| `:no_change(lowest, highest)` | The master passes as it is, and with any gain in that range. | `NO CHANGE: -1.5 to 0.0 dB passes` |
+| `:gain(gain, lowest, highest)` | The gains in that range pass, and `gain` is the one to use. | `GAIN: -3.2 dB (-4.2 to -2.7 dB passes)` |
+
+Each destination has a gain that would hit its target. The aim is halfway between the lowest and highest of those, or the tenth below, and `gain` is the passing one that's nearest to it. Where destinations tie, the earliest is named. Names are printed as given, and may repeat.
+
+Where a measurement has both peaks, the higher one counts. `advice.mark` is none unless the remedy would differ with every sample peak left out. It's then `:stood_in` if any [stood in for a true peak](#judging-a-sample-peak), and otherwise `:above_true_peak`. In print it goes before the first colon:
+
+    GAIN (sample peak judged in place of true peak): -3.0 dB (-4.0 to -2.5 dB passes)
+    GAIN (sample peak above true peak): -0.5 dB (-1.0 to -0.5 dB passes)
+
+As with a verdict, you can't build advice, edit it or read it from JSON.
+
 ## Levels
 Levels and tolerances are exact decimals with one place, and the package never rounds. If your meter gives floats, round a loudness to the nearest tenth, and either peak upward to the next one. These return none for NaN and the infinities:
 
@@ -75,7 +106,15 @@ Read measurements with `decode_strict` too. `json.decode` and `json.try_decode` 
 
 If there's a true peak, both functions give the same verdict.
 
-To ban the opt-in, add this line to the `limits` block in your package.stet. `nobody may use other opt-outs` covers it too. No sample peak can then stand in for a missing true peak, and peaks that disagree still fail.
+To opt in for advice, pass that function:
+
+```stet
+advice = loudspec.advise(destinations, judged_by: loudspec.judge_allowing_sample_peak)
+```
+
+`judged_by` only decides whether a sample peak stands in. One does if the verdict says so, and only the opt-in gives such a verdict.
+
+To ban the opt-in, add this line to the `limits` block in your package.stet. `nobody may use other opt-outs` covers it too. No sample peak can then stand in for a missing true peak, in a verdict or in advice. You can still call `judge` and `advise`, and peaks that disagree still fail.
 
     nobody may use audio/loudspec.judge_allowing_sample_peak
 
@@ -91,13 +130,23 @@ For every spec and measurement, and for both ways of judging:
 - The line is a bare `PASS` exactly when the gating mode, the loudness and a true peak all meet the spec, and no sample peak is over the ceiling.
 - Judging never overflows or panics.
 
+For every list of destinations, with or without the opt-in:
+- Only an empty list gets no advice.
+- When advice gives a range, a gain passes exactly when it's in that range. When it gives none, no gain passes. That holds even where a moved reading would be beyond the range of levels. Within it, a gain passes exactly when judging the moved measurements would pass them all.
+- The gain in a `GAIN` is in its range, and puts no peak reading over a ceiling. The advice is `NO CHANGE` exactly when a gain of zero passes.
+- Advice is marked exactly when its remedy would differ with every sample peak left out, and the mark is `:stood_in` exactly when one stood in.
+- Printed advice begins with its kind, then the words of its mark if it has one, and then a colon.
+- Advising never overflows or panics.
+
 It's also proved that a level can be any tenth within 10^17 LU of zero, and a tolerance any from 0 to 10^17 LU, in any combination in a spec or a measurement. And `json.try_decode` is proved to read back any spec or measurement that `json.encode` wrote.
 
 The proofs take a measurement at its word. If you put a sample peak in `true_peak`, or name the wrong gating mode, the package can't tell. They also assume the claims of Stet's standard library.
 
 These are only tested:
-- That the ban works, and that an importer has no other way to make or change a verdict. The proofs about judging cover the two functions above, so test/interface.sh fails if the package offers anything new, and test/importer.sh tries the misuses.
+- That the ban works, and that an importer has no other way to make or change a verdict or advice. The proofs cover the two ways of judging, and `advise` with either, so test/interface.sh fails if the package offers anything new, and test/importer.sh tries the misuses.
 - The text of each failure, with its amount, and the names that it gives the gating modes. That includes the words that mark a printed verdict whose peaks disagree.
+- The rest of advice: which of the three kinds with no range it is, their figures, names and failures, which gain in the range is advised, and the printed line after its colon. tests/model.tests compares those with a model that judges every gain in turn.
+- That a `judged_by` of your own can't have a sample peak stand in without the opt-in, or excuse a failure.
 - The names in JSON, and what `json.decode_strict` accepts and refuses.
 - The recipe for floats, which test/recipe.sh takes from this page and runs.
 
