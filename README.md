@@ -132,7 +132,7 @@ For every spec and measurement, and for both ways of judging:
 
 For every list of destinations, with or without the opt-in:
 - Only an empty list gets no advice.
-- When advice gives a range, a gain passes exactly when it's in that range. When it gives none, no gain passes. That holds even where a moved reading would be beyond the range of levels. Within it, a gain passes exactly when judging the moved measurements would pass them all.
+- When advice gives a range, a gain passes exactly when it's in that range. When it gives none, no gain passes. That holds even where a moved reading would be beyond the range of levels. Where the moved readings are all levels, a gain passes exactly when judging would pass every moved measurement.
 - The gain in a `GAIN` is in its range, and puts no peak reading over a ceiling. The advice is `NO CHANGE` exactly when a gain of zero passes.
 - Advice is marked exactly when its remedy would differ with every sample peak left out, and the mark is `:stood_in` exactly when one stood in.
 - Printed advice begins with its kind, then the words of its mark if it has one, and then a colon.
