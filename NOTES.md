@@ -1,7 +1,8 @@
 # Notes
 
 ## Open questions
-None.
+- **Should an importer that bans the opt-in be able to read a record in which a sample peak stood in?** The ticket for records says that every written record reads back, but rule 7 says that no sample peak stands in under a ban. If such a record could be read, anyone could get that pass by typing one. I kept rule 7, so reading that record takes the opt-in, and without it the error says so. Every other record reads back either way.
+- **Should a record whose verdict is wrong for its spec and measurement be readable in some form?** The ticket doesn't list it among the refusals, but reading it would give a verdict that nobody judged, against rules 1 to 9. I refuse it. So if a later ticket changes how files are judged, it has to say what becomes of the records from before.
 
 ## Rules that must always hold
 1. A loudness passes exactly when it's at least the target minus the lower tolerance, and at most the target plus the upper one.
@@ -16,12 +17,16 @@ None.
 10. When advice gives a range, a gain passes exactly when it's in that range, and the advised gain is in it. A gain passes if every destination's measurement, with its loudness and peaks moved by that gain, passes its own spec.
 11. Advice gives no range only when no gain passes.
 12. Advice that relied on a sample peak is always marked, in print too. It relied on one exactly when its kind, figures, names or failures would differ with every sample peak left out.
+13. A record that was written reads back with the same spec, measurement and verdict, for all levels and tolerances. By rule 7, one in which a sample peak stood in reads back only with the opt-in.
+14. A record is written or read only if its verdict is what judging gives for its spec and measurement, with or without the opt-in. So reading a record is having its measurement judged, as rule 7 asks.
 
 ## Other rules
 - No named profiles ship with the package. Callers write their own specs.
 - The loudness and the peak are still judged when the gating mode is wrong, and their failures are listed too.
 - A level is within 10^17 LU of zero, and a tolerance is from 0 to 10^17 LU, so that every distance can be held exactly.
 - There's no level for the minus infinity that some meters report for silence. The caller rejects such a file, or gives the meter's floor.
-- A caller opts in for advice by passing `judge_allowing_sample_peak` itself. The package never calls that function, and has no second opt-in, since a ban by name would refuse the one and miss the other.
+- A caller opts in for advice, or for reading a record, by passing `judge_allowing_sample_peak` itself. The package never calls that function, and has no second opt-in, since a ban by name would refuse the one and miss the other.
 - Advice's figures are exact for all levels and tolerances, even where a moved reading would be beyond the range of levels.
 - Advice knows a destination only by its name. So if a sample peak only changes which of two destinations with one name is named, the advice isn't marked.
+- In a record, a number in quotes is a value of the wrong type, even in its spec or measurement. `json.decode_strict` still accepts one in a spec or a measurement that's read alone.
+- A record's numbers are read by their exact value, so `2`, `2.00` and `2e0` all do for `2.0`. A name that appears twice in one object is refused.
