@@ -7,7 +7,7 @@ must not panic
 
 import json { Json }
 
-part advice
+part advice, record
 
 // A number of loudness units (or decibels), in whole tenths. It's exact, so a reading that's on the
 // edge of a tolerance is never pushed off it by rounding.
@@ -133,6 +133,12 @@ pub restricted fn judge_allowing_sample_peak(spec: Spec, measurement: Measuremen
       or peaks_disagree(spec, measurement))
   claim lists_every_failure(result, spec, measurement)
 
+  opted_in_verdict(spec, measurement)
+}
+
+// Records are checked against this, since a ban would refuse the whole package if it called the
+// opt-in. An importer mustn't be given the result unless it has opted in.
+fn opted_in_verdict(spec: Spec, measurement: Measurement) -> Verdict {
   if measurement.true_peak is none and measurement.sample_peak is some(peak) {
     return verdict_for(spec, measurement, sample_peak_failure(spec, peak), used_sample_peak: true)
   }

@@ -88,15 +88,19 @@ expect_refusal "private-field"
 write_main judge "verdict.failures.clear()"
 expect_refusal "private-field"
 
-echo "It can't make a verdict of its own, by hand, by the package's helper or from JSON."
+echo "It can't make a verdict of its own, by hand, by the package's helpers or from JSON."
 write_main judge "verdict = loudspec.Verdict { failures: [], used_sample_peak: false }"
 expect_refusal "private-field"
 write_main judge "verdict = loudspec.Verdict { ..verdict, failures: [] }"
 expect_refusal "private-field"
 write_main judge "verdict = loudspec.verdict_for(station, archive, none, used_sample_peak: false)"
 expect_refusal "not-public"
+write_main judge "verdict = loudspec.opted_in_verdict(station, archive)"
+expect_refusal "not-public"
 forged='`{"failures":[],"used_sample_peak":false}`'
 write_main judge "verdict = json.decode<loudspec.Verdict>($forged)" "import json"
+expect_refusal "unmet-trait"
+write_main judge "verdict = json.decode<loudspec.Record>($forged).verdict" "import json"
 expect_refusal "unmet-trait"
 
 # Writes a program that asks for advice on the same file, with the further arguments $1, and then

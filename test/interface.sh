@@ -4,7 +4,7 @@
 #
 # Before you add a line to either list, make sure that it doesn't let an importer make or change a
 # verdict or advice, or have a sample peak stand in for a true peak in spite of a ban. A format for
-# Verdict or Advice, such as Json, Bytes or FromText, would let anyone read a pass from text.
+# Verdict, Record or Advice, such as Json, Bytes or FromText, would let anyone read a pass from text.
 set -e
 
 offered=$(mktemp)
@@ -39,6 +39,12 @@ pub table Mark    | label: Str {
 pub type Advice {
 Advice is Shown
 pub fn advise(destinations: [Destination], judged_by: pure fn(Spec, Measurement) -> Verdict = judge) -> Advice?
+
+record.stet (part of loudspec)
+pub data Record { spec: Spec, measurement: Measurement, verdict: Verdict }
+pub type RecordError =
+RecordError is Shown
+pub fn write_record(record: Record) -> Text fails RecordError
 END
 
 # The list above leaves out some traits that importers can use, such as FromText.

@@ -1,0 +1,70 @@
+// Keeps a spec, a measurement and their verdict as one line of JSON.
+
+part of loudspec
+
+// What a desk keeps of a file that it checked.
+pub data Record { spec: Spec, measurement: Measurement, verdict: Verdict }
+
+pub type RecordError =
+  | wrong_verdict  // Neither way of judging gives this verdict for the spec and the measurement.
+
+RecordError is Shown {
+  fn text(self) -> Text {
+    match self {
+      :wrong_verdict => "the verdict isn't what judging gives for this spec and measurement"
+    }
+  }
+}
+
+// Returns a record as one line of JSON. It fails if the verdict is for some other spec or
+// measurement, since that record couldn't be read back.
+pub fn write_record(record: Record) -> Text fails RecordError {
+  Record { spec, measurement, verdict } = record
+  if verdict != judge(spec, measurement) and verdict != opted_in_verdict(spec, measurement) {
+    fail :wrong_verdict
+  }
+
+  json.encode(SavedRecord { spec, measurement, verdict: saved_verdict(verdict) })
+}
+
+// These are a record's JSON, with its names in order. Verdict has no format of its own, since that
+// would let anyone read a pass from text.
+
+data SavedRecord is Json { spec: Spec, measurement: Measurement, verdict: SavedVerdict }
+
+data SavedVerdict { passes: Bool, used_sample_peak: Bool, failures: List<SavedFailure> }
+
+type SavedFailure =
+  | wrong_gating(SavedModes)
+  | too_quiet(SavedAmount)
+  | too_loud(SavedAmount)
+  | true_peak_over(SavedAmount)
+  | sample_peak_over(SavedAmount)
+  | peaks_disagree(SavedAmount)
+  | no_true_peak
+
+SavedFailure is Json { tag = :member("item") }
+
+data SavedModes { required: Gating, measured: Gating }
+
+data SavedAmount { by: Lu }
+
+fn saved_verdict(verdict: Verdict) -> SavedVerdict {
+  SavedVerdict {
+    passes: verdict.passes(),
+    used_sample_peak: verdict.used_sample_peak,
+    failures: verdict.failures.map(saved_failure),
+  }
+}
+
+fn saved_failure(failure: Failure) -> SavedFailure {
+  match failure {
+    :wrong_gating(required, measured) => :wrong_gating(SavedModes { required, measured })
+    :too_quiet(by) => :too_quiet(SavedAmount { by })
+    :too_loud(by) => :too_loud(SavedAmount { by })
+    :true_peak_over(by) => :true_peak_over(SavedAmount { by })
+    :sample_peak_over(by) => :sample_peak_over(SavedAmount { by })
+    :peaks_disagree(by) => :peaks_disagree(SavedAmount { by })
+    :no_true_peak => :no_true_peak
+  }
+}
