@@ -6,12 +6,17 @@ part of loudspec
 pub data Record { spec: Spec, measurement: Measurement, verdict: Verdict }
 
 pub type RecordError =
+  | malformed(json.Error)
   | wrong_verdict  // Neither way of judging gives this verdict for the spec and the measurement.
+  | needs_opt_in   // The verdict is right, but a sample peak stood in for the true peak.
 
 RecordError is Shown {
   fn text(self) -> Text {
     match self {
+      :malformed(error) => error.public_message()
       :wrong_verdict => "the verdict isn't what judging gives for this spec and measurement"
+      :needs_opt_in =>
+        "a sample peak was judged in place of the true peak, so reading this needs the opt-in"
     }
   }
 }
@@ -25,6 +30,26 @@ pub fn write_record(record: Record) -> Text fails RecordError {
   }
 
   json.encode(SavedRecord { spec, measurement, verdict: saved_verdict(verdict) })
+}
+
+// Reads a record, in any order and spacing. Anyone can edit text, so the saved verdict isn't taken
+// on trust. The measurement is judged again, and the record is refused unless the two agree.
+//
+// To read a record in which a sample peak stood in, pass `judge_allowing_sample_peak` as
+// `judged_by`, as you would to `advise`. It never changes which verdict a record has.
+pub fn read_record(text: [u8], judged_by: pure fn(Spec, Measurement) -> Verdict = judge) -> Record
+    fails RecordError {
+  saved = json.decode_strict<SavedRecord>(text) catch error { fail :malformed(error) }
+  spec = saved.spec
+  measurement = saved.measurement
+
+  strict = judge(spec, measurement)
+  if saved_verdict(strict) == saved.verdict { return Record { spec, measurement, verdict: strict } }
+
+  opted_in = opted_in_verdict(spec, measurement)
+  if saved_verdict(opted_in) != saved.verdict { fail :wrong_verdict }
+  if not judged_by(spec, measurement).has_stand_in() { fail :needs_opt_in }
+  Record { spec, measurement, verdict: opted_in }
 }
 
 // These are a record's JSON, with its names in order. Verdict has no format of its own, since that

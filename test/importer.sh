@@ -163,3 +163,50 @@ write_advice_main "" "advice = loudspec.Advice { ..advice, remedy: :no_change(0,
 expect_refusal "private-field"
 write_advice_main "" 'advice = json.decode<loudspec.Advice>(`{}`)' "import json"
 expect_refusal "unmet-trait"
+
+# Writes a program that reads a record of the same file whose verdict is $1, with the further
+# arguments $2.
+write_record_main() {
+  record='{"spec":{"target":-23.0,"tolerance_below":1.0,"tolerance_above":0.5,'
+  record=$record'"true_peak_ceiling":-1.0,"gating":"level_gated"},'
+  record=$record'"measurement":{"loudness":-23.0,"gating":"level_gated","sample_peak":-3.0},'
+  record=$record'"verdict":'$1'}'
+  write_main judge "
+  record = loudspec.read_record(\`$record\`$2) catch error {
+    Console.print(\"{error}\")
+    return
+  }
+  verdict = record.verdict"
+}
+
+failed='{"passes":false,"used_sample_peak":false,"failures":[{"item":"no_true_peak"}]}'
+stood_in='{"passes":true,"used_sample_peak":true,"failures":[]}'
+unmarked='{"passes":true,"used_sample_peak":false,"failures":[]}'
+needs_opt_in="a sample peak was judged in place of the true peak, so reading this needs the opt-in"
+
+# Checks that the ban $1 allows records, and refuses the opt-in in the words $2.
+check_ban_on_records() {
+  sed "s|may run nothing|nobody may use $1|" unbanned > package.stet
+  write_record_main "$failed"
+  expect_output "FAIL: no true-peak reading"
+  write_record_main "$stood_in"
+  expect_output "$needs_opt_in"
+  write_record_main "$stood_in" "$pass_off_the_sample_peak"
+  expect_output "$needs_opt_in"
+  write_record_main "$stood_in" "$opt_in"
+  expect_refusal "$2"
+  cp unbanned package.stet
+}
+
+echo "Under either ban it can read a record, unless a sample peak stood in."
+check_ban_on_records "other opt-outs" "refuses audio/loudspec/loudspec.judge_allowing_sample_peak"
+check_ban_on_records audio/loudspec.judge_allowing_sample_peak \
+  "judge_allowing_sample_peak, which nobody may use"
+
+echo "With no ban it can opt in to read that one, and the verdict is marked."
+write_record_main "$stood_in" "$opt_in"
+expect_output "PASS (sample peak judged in place of true peak)"
+
+echo "It can't lose the mark by editing the record."
+write_record_main "$unmarked" "$opt_in"
+expect_output "the verdict isn't what judging gives for this spec and measurement"

@@ -45,6 +45,7 @@ pub data Record { spec: Spec, measurement: Measurement, verdict: Verdict }
 pub type RecordError =
 RecordError is Shown
 pub fn write_record(record: Record) -> Text fails RecordError
+pub fn read_record(text: [u8], judged_by: pure fn(Spec, Measurement) -> Verdict = judge) -> Record fails RecordError
 END
 
 # The list above leaves out some traits that importers can use, such as FromText.

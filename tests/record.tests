@@ -1,6 +1,6 @@
 import json
 import loudspec {
-  Level, Measurement, Record, Spec, judge, judge_allowing_sample_peak, write_record,
+  Level, Measurement, Record, Spec, judge, judge_allowing_sample_peak, read_record, write_record,
 }
 
 const station = Spec {
@@ -25,15 +25,12 @@ fn opted_in(measurement: Measurement, profile: Spec = station) -> Record {
   Record { spec: profile, measurement, verdict: judge_allowing_sample_peak(profile, measurement) }
 }
 
-fn expect_written(record: Record, verdict_json: Str) {
-  expect write_record(record)
-    == `{"spec":`
-      + json.encode(record.spec)
-      + `,"measurement":`
-      + json.encode(record.measurement)
-      + `,"verdict":`
-      + verdict_json
-      + `}`
+// Checks how a record is written, and that it reads back.
+fn expect_kept_as(record: Record, verdict_json: Str) {
+  text = "\{\"spec\":{json.encode(record.spec)},"
+    + "\"measurement\":{json.encode(record.measurement)},\"verdict\":{verdict_json}}"
+  expect write_record(record) == text
+  expect read_record(text, judged_by: judge_allowing_sample_peak) == record
 }
 
 test "a record is one line, with no spaces and with its names in order" {
@@ -45,7 +42,7 @@ test "a record is one line, with no spaces and with its names in order" {
 }
 
 test "a record has each failure's amount" {
-  expect_written(
+  expect_kept_as(
     strict(advert),
     `{"passes":false,"used_sample_peak":false,"failures":[{"item":"too_loud","by":2.7},`
       + `{"item":"true_peak_over","by":1.3}]}`,
@@ -53,7 +50,7 @@ test "a record has each failure's amount" {
 }
 
 test "a record has both gating modes, and nothing more for a missing true peak" {
-  expect_written(
+  expect_kept_as(
     strict(drama),
     `{"passes":false,"used_sample_peak":false,"failures":[{"item":"wrong_gating",`
       + `"required":"level_gated","measured":"dialogue_gated"},{"item":"too_quiet","by":2.0},`
@@ -62,15 +59,15 @@ test "a record has both gating modes, and nothing more for a missing true peak" 
 }
 
 test "a record keeps the mark of peaks that disagree" {
-  expect_written(
+  expect_kept_as(
     strict(swapped),
     `{"passes":false,"used_sample_peak":true,"failures":[{"item":"peaks_disagree","by":3.0}]}`,
   )
 }
 
 test "a record keeps the mark of a sample peak that stood in" {
-  expect_written(opted_in(archive), `{"passes":true,"used_sample_peak":true,"failures":[]}`)
-  expect_written(
+  expect_kept_as(opted_in(archive), `{"passes":true,"used_sample_peak":true,"failures":[]}`)
+  expect_kept_as(
     opted_in(Measurement { ..archive, sample_peak: -0.9 }),
     `{"passes":false,"used_sample_peak":true,"failures":[{"item":"sample_peak_over","by":0.1}]}`,
   )
@@ -87,7 +84,7 @@ test "a record has exact amounts for levels at opposite ends of the range" {
     gating: :level_gated,
   }
 
-  expect_written(
+  expect_kept_as(
     strict(Measurement { loudness: top, gating: :level_gated, true_peak: top }, lowest),
     `{"passes":false,"used_sample_peak":false,"failures":[`
       + `{"item":"too_loud","by":200000000000000000.0},`
@@ -102,4 +99,139 @@ test "a verdict isn't written with another file's measurement, or another spec" 
     ..strict(news),
     spec: Spec { ..station, target: -14.0 },
   }) fails :wrong_verdict
+}
+
+// The record in a text, where it has to be the same with or without the opt-in.
+fn read_both_ways(text: Str) -> Record {
+  record = read_record(text)
+  expect read_record(text, judged_by: judge_allowing_sample_peak) == record
+  record
+}
+
+test "a verdict that's read back equals the one that was written, and prints the same" {
+  (measurement, line) = each(
+    (news, "PASS"),
+    (advert, "FAIL: loudness 2.7 LU over the upper limit; true peak 1.3 dB over the ceiling"),
+    (
+      drama,
+      "FAIL: measured dialogue-gated instead of level-gated; "
+        + "loudness 2.0 LU under the lower limit; no true-peak reading",
+    ),
+    (swapped, "FAIL: sample peak 3.0 dB over the ceiling, which contradicts the true peak"),
+    (archive, "FAIL: no true-peak reading"),  // The reader's opt-in mustn't make this a pass.
+  )
+  record = read_both_ways(write_record(strict(measurement)))
+  expect record == strict(measurement)
+  expect "{record.verdict}" == line
+}
+
+test "any record reads back as it was written" (profile: Spec, measurement: Measurement) {
+  expect read_both_ways(write_record(strict(measurement, profile))) == strict(measurement, profile)
+
+  record = opted_in(measurement, profile)
+  expect read_record(write_record(record), judged_by: judge_allowing_sample_peak) == record
+}
+
+test "a record in which a sample peak stood in is read only with the opt-in" {
+  record = opted_in(Measurement { ..archive, sample_peak: each(-3.0, 2.0) })
+  text = write_record(record)
+  expect read_record(text, judged_by: judge_allowing_sample_peak) == record
+  expect read_record(text) fails :needs_opt_in
+  expect refusal(text)
+    == "a sample peak was judged in place of the true peak, so reading this needs the opt-in"
+}
+
+test "a judged_by of the caller's own can't let a sample peak stand in, or excuse a failure" {
+  stand_in = write_record(opted_in(archive))
+  other = each(news, swapped)  // One passes, and one has the mark.
+  expect read_record(stand_in, (_, _) => judge(station, other)) fails :needs_opt_in
+
+  excused = write_record(strict(news)).replace("-22.5", "-19.8")
+  expect read_record(excused, (_, _) => judge(station, news)) fails :wrong_verdict
+  expect read_record(
+    excused,
+    (_, _) => judge_allowing_sample_peak(station, archive),
+  ) fails :wrong_verdict
+}
+
+test "a record reads the same when it's indented, with its names in alphabetical order" {
+  text = json.pretty(json.sort_keys(write_record(strict(advert))) else panic("it isn't JSON"))
+  expect text.lines().size > 20 and text.starts_with("\{\n  \"measurement\": \{\n    \"gating\"")
+  expect read_both_ways(text) == strict(advert)
+}
+
+test "a number is read by its value, and a peak that's null is left out" {
+  (written, respelled) = each(
+    (`"by":2.0`, `"by":2`),
+    (`"by":2.0`, `"by":2.00`),
+    (`"by":2.0`, `"by":2e0`),
+    (`-26.0`, `-26,"true_peak":null,"sample_peak":null`),
+  )
+  expect read_both_ways(edited(strict(drama), written, respelled)) == strict(drama)
+}
+
+fn edited(record: Record, before: Str, after: Str) -> Text {
+  text = write_record(record)
+  expect text.count(before) == 1
+  text.replace(before, after)
+}
+
+fn refusal(text: Str) -> Text {
+  _ = read_record(text) catch error { return "{error}" }
+  panic("the record was accepted")
+}
+
+test "text that isn't a whole record is refused, and the error says why" {
+  text = write_record(strict(advert))
+  expect refusal("") == "must be JSON, but is empty"
+  expect refusal(text[..text.size - 1]) == "must be JSON, but ends too soon"
+  expect refusal(text + text) == "must be JSON, but has a syntax error at byte {text.size}"
+  expect refusal("[]") == "must be an object"
+  expect refusal(text.cut_text(`,"verdict"`).0 + `}`) == `"verdict": is needed`
+}
+
+test "a name or a value that's wrong is refused, and the error says where and why" {
+  (before, after, path, reason) = each(
+    (`"true_peak":`, `"truePeak":`, "measurement.truePeak", "isn't allowed"),
+    ("-19.8", "-19.85", "measurement.loudness", "must have at most 1 digit"),
+    ("too_loud", "loud", "verdict.failures[0].item", "must be wrong_gating, too_quiet,"),
+    (`,"by":2.7`, "", "verdict.failures[0].by", "is needed"),
+    (`"passes":false`, `"passes":"no"`, "verdict.passes", "must be true or false"),
+    (`"passes":false,`, "", "verdict.passes", "is needed"),
+    (`"used_sample_peak":false,`, "", "verdict.used_sample_peak", "is needed"),
+    (`"item":"too_loud",`, "", "verdict.failures[0].item", "is needed"),
+    (`"passes":`, `"passes":true,"passes":`, "verdict.passes", "appears twice"),
+    (`"spec":`, `"advice":null,"spec":`, "advice", "isn't allowed"),
+    (`"passes":`, `"note":"","passes":`, "verdict.note", "isn't allowed"),
+    ("2.7", `2.7,"unit":"LU"`, "verdict.failures[0].unit", "isn't allowed"),
+    ("too_loud", "no_true_peak", "verdict.failures[0].by", "isn't allowed"),
+    ("2.7", "2.75", "verdict.failures[0].by", "must have at most 1 digit"),
+    ("2.7", "null", "verdict.failures[0].by", "is null"),
+    ("2.7", "1e30", "verdict.failures[0].by", "is out of range"),
+    ("0.5", "-0.5", "spec.tolerance_above", "must be 0 to"),
+    ("-23.0", "-2e17", "spec.target", "must be -100000000000000000 to"),
+  )
+  message = refusal(edited(strict(advert), before, after))
+  expect message.starts_with("\"{path}\": ") and message.contains(reason)
+}
+
+test "a verdict that was edited is refused, with or without the opt-in" {
+  too_loud = `{"item":"too_loud","by":2.7}`
+  over = `{"item":"true_peak_over","by":1.3}`
+  text = each(
+    edited(strict(advert), `"passes":false`, `"passes":true`),
+    edited(strict(advert), ",{over}", ""),
+    edited(strict(advert), "{too_loud},{over}", "{over},{too_loud}"),
+    edited(strict(advert), over, "{over},{over}"),
+    edited(strict(advert), "2.7", "2.6"),
+    edited(strict(advert), "-19.8", "-19.9"),
+    edited(strict(news), `"passes":true`, `"passes":false`),
+    edited(strict(news), `"used_sample_peak":false`, `"used_sample_peak":true`),
+    edited(strict(news), `"true_peak":-1.0`, `"true_peak":0.3`),
+    edited(strict(swapped), `"used_sample_peak":true`, `"used_sample_peak":false`),
+    edited(opted_in(archive), `"used_sample_peak":true`, `"used_sample_peak":false`),
+    edited(opted_in(archive), `"sample_peak":-3.0`, `"sample_peak":2.0`),
+  )
+  expect refusal(text) == "the verdict isn't what judging gives for this spec and measurement"
+  expect read_record(text, judged_by: judge_allowing_sample_peak) fails :wrong_verdict
 }
