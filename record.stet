@@ -39,7 +39,7 @@ pub fn write_record(record: Record) -> Text fails RecordError {
 // `judged_by`, as you would to `advise`. It never changes which verdict a record has.
 pub fn read_record(text: [u8], judged_by: pure fn(Spec, Measurement) -> Verdict = judge) -> Record
     fails RecordError {
-  saved = json.decode_strict<SavedRecord>(text) catch error { fail :malformed(error) }
+  saved = decode_record(text) catch error { fail :malformed(error) }
   spec = saved.spec
   measurement = saved.measurement
 
@@ -50,6 +50,28 @@ pub fn read_record(text: [u8], judged_by: pure fn(Spec, Measurement) -> Verdict 
   if saved_verdict(opted_in) != saved.verdict { fail :wrong_verdict }
   if not judged_by(spec, measurement).has_stand_in() { fail :needs_opt_in }
   Record { spec, measurement, verdict: opted_in }
+}
+
+fn decode_record(text: [u8]) -> SavedRecord {
+  saved = json.decode_strict<SavedRecord>(text)
+
+  // That takes a number in quotes too, which in a record is a value of the wrong type. Text that's
+  // just as it was written has none, so it needn't be parsed again.
+  if text == json.encode(saved).bytes { return saved }
+  record = json.parse(text)
+  refuse_quoted_numbers(record.at("spec"))
+  refuse_quoted_numbers(record.at("measurement"))
+  for failure in record.at("verdict").at("failures").items() { refuse_quoted_numbers(failure) }
+  saved
+}
+
+fn refuse_quoted_numbers(object: json.Node) {
+  for member in object.entries() {
+    is_word = member.name is "gating" | "item" | "required" | "measured"
+    if not is_word and member.value.value() is :text(_) {
+      fail member.value.error("must be a number, without quotes")
+    }
+  }
 }
 
 // These are a record's JSON, with its names in order. Verdict has no format of its own, since that

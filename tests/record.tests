@@ -154,10 +154,19 @@ test "a judged_by of the caller's own can't let a sample peak stand in, or excus
   ) fails :wrong_verdict
 }
 
+fn reformatted(record: Record) -> Text {
+  json.pretty(json.sort_keys(write_record(record)) else panic("the record isn't JSON"))
+}
+
 test "a record reads the same when it's indented, with its names in alphabetical order" {
-  text = json.pretty(json.sort_keys(write_record(strict(advert))) else panic("it isn't JSON"))
+  text = reformatted(strict(advert))
   expect text.lines().size > 20 and text.starts_with("\{\n  \"measurement\": \{\n    \"gating\"")
   expect read_both_ways(text) == strict(advert)
+}
+
+test "any record reads the same when it's reformatted" (profile: Spec, measurement: Measurement) {
+  record = opted_in(measurement, profile)
+  expect read_record(reformatted(record), judged_by: judge_allowing_sample_peak) == record
 }
 
 test "a number is read by its value, and a peak that's null is left out" {
@@ -213,6 +222,23 @@ test "a name or a value that's wrong is refused, and the error says where and wh
   )
   message = refusal(edited(strict(advert), before, after))
   expect message.starts_with("\"{path}\": ") and message.contains(reason)
+}
+
+test "a number in quotes is refused, wherever it is" {
+  record = strict(Measurement { ..advert, sample_peak: 0.2 })
+  (name, number, place) = each(
+    ("target", "-23.0", "spec"),
+    ("tolerance_below", "1.0", "spec"),
+    ("tolerance_above", "0.5", "spec"),
+    ("true_peak_ceiling", "-1.0", "spec"),
+    ("loudness", "-19.8", "measurement"),
+    ("true_peak", "0.3", "measurement"),
+    ("sample_peak", "0.2", "measurement"),
+    ("by", "2.7", "verdict.failures[0]"),
+    ("by", "1.3", "verdict.failures[1]"),
+  )
+  expect refusal(edited(record, ":{number}", ":\"{number}\""))
+    == "\"{place}.{name}\": must be a number, without quotes"
 }
 
 test "a verdict that was edited is refused, with or without the opt-in" {
