@@ -1,0 +1,58 @@
+#!/bin/sh
+# There's no limit on a record's text, so this has a built program read very long and deep ones.
+set -e
+
+package=$PWD
+program=$(mktemp -d)
+trap 'rm -rf "$program"' EXIT
+cd "$program"
+
+mkdir src
+cp "$package/package.stet" .
+
+cat > src/main.stet <<'END'
+import audio/loudspec { Measurement, Record, Spec }
+
+const station = Spec {
+  target: -23.0,
+  tolerance_below: 1.0,
+  tolerance_above: 0.5,
+  true_peak_ceiling: -1.0,
+  gating: :level_gated,
+}
+
+fn outcome(text: Str) -> Text {
+  record = loudspec.read_record(text) catch error { return "{error}" }
+  "{record.verdict}"
+}
+
+fn main() {
+  measurement = Measurement { loudness: -19.8, gating: :level_gated, true_peak: -1.0 }
+  verdict = loudspec.judge(station, measurement)
+  text = loudspec.write_record(Record { spec: station, measurement, verdict })
+  failure = `{"item":"too_loud","by":2.7}`
+  n = 1_000_000
+  nested = "[".repeat(n) + "]".repeat(n)
+
+  Console.print(outcome(text.replace(",", "," + " ".repeat(n))))
+  Console.print(outcome(text.replace("2.7", "2.7" + "0".repeat(n))))
+  Console.print(outcome(text.replace("2.7", "2".repeat(n))))
+  Console.print(outcome(text.replace(failure, "{failure}, ".repeat(n) + failure)))
+  Console.print(outcome(nested))
+  // The reader has to look past this value to find the item.
+  Console.print(outcome(text.replace(failure, `{"by":` + nested + `,"item":"too_loud"}`)))
+}
+END
+
+stet add "$package" audio/loudspec
+stet build
+tmp/main > printed
+
+diff -u - printed <<'END'
+FAIL: loudness 2.7 LU over the upper limit
+FAIL: loudness 2.7 LU over the upper limit
+"verdict.failures[0].by": is out of range
+the verdict isn't what judging gives for this spec and measurement
+must be an object
+"verdict.failures[0].by": must be a number
+END
