@@ -30,3 +30,4 @@
 - Advice knows a destination only by its name. So if a sample peak only changes which of two destinations with one name is named, the advice isn't marked.
 - In a record, a number in quotes is a value of the wrong type, even in its spec or measurement. `json.decode_strict` still accepts one in a spec or a measurement that's read alone.
 - A record's numbers are read by their exact value, so `2`, `2.00` and `2e0` all do for `2.0`. A name that appears twice in one object is refused.
+- A text of 1 GiB or more is refused as a record, which is the limit of Stet's JSON reader.

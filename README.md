@@ -1,6 +1,6 @@
 # loudspec
 
-A Stet package that holds loudness delivery specs as data, and judges measurements against them. A verdict lists every failed item, and how far past its limit it was. Advice gives the gain that would make a master pass everywhere it's going. The package doesn't measure audio.
+A Stet package that holds loudness delivery specs as data, and judges measurements against them. A verdict lists every failed item, and how far past its limit it was. Advice gives the gain that would make a master pass everywhere it's going. A record keeps a verdict as JSON. The package doesn't measure audio.
 
 Add it to your program, where DIR is this folder:
 
@@ -45,7 +45,32 @@ A true peak is never below the sample peak, so if the peaks disagree, either the
 
 Meters differ by a tenth or so, so a sample peak that's above the true peak but at or under the ceiling changes nothing. A true peak that's over fails as `:true_peak_over`, unmarked, whatever the sample peak is.
 
-Judging is the only way to get a verdict. You can't build one, edit one or read one from JSON, so to keep a result, save the spec and the measurement, and judge them again.
+Judging is the only way to get a verdict. You can't build one or edit one, and reading one from a record judges its measurement again.
+
+## Records
+`write_record` gives a spec, a measurement and their verdict as one line of JSON, and `read_record` gives them back.
+
+```stet
+line = loudspec.write_record(loudspec.Record { spec: station, measurement: advert, verdict })
+record = loudspec.read_record(line)
+Console.print("{record.verdict}")
+```
+
+```json
+{"spec":{"target":-23.0,"tolerance_below":1.0,"tolerance_above":0.5,"true_peak_ceiling":-1.0,"gating":"level_gated"},"measurement":{"loudness":-19.8,"gating":"level_gated","true_peak":0.3},"verdict":{"passes":false,"used_sample_peak":false,"failures":[{"item":"too_loud","by":2.7},{"item":"true_peak_over","by":1.3}]}}
+```
+
+The failures are in the verdict's order. Each has its name from the table above as its `item`, and then its values by name. Reading accepts the names in any order, with any spacing, and either peak may be left out. Advice isn't saved.
+
+Both functions can fail with a `RecordError`, which prints what's wrong:
+
+| Error | When |
+|-|-|
+| `:malformed(error)` | The text isn't JSON, or has a missing or unknown name, an unknown item, a value of the wrong type, or a spec or a measurement that [strict reading](#levels) refuses. It prints as in `"verdict.passes": must be true or false`, and `error` is the `json.Error`. |
+| `:wrong_verdict` | The verdict isn't what judging gives for that spec and measurement, with or without the opt-in. This is the only way that writing fails. |
+| `:needs_opt_in` | A sample peak stood in for the true peak, and the reader didn't [opt in](#judging-a-sample-peak). |
+
+**A record isn't signed.** Reading refuses a verdict that judging couldn't have given, but can't tell if the readings or the spec were edited to match it. Nor can a reader that opts in tell whether the desk really did.
 
 ## Advice
 `advise` takes the destinations of one master. Each has a name, a spec, and the master's measurement for it, since destinations may gate differently. An empty list gets none.
@@ -76,7 +101,7 @@ Where a measurement has both peaks, the higher one counts. `advice.mark` is none
     GAIN (sample peak judged in place of true peak): -3.0 dB (-4.0 to -2.5 dB passes)
     GAIN (sample peak above true peak): -0.5 dB (-1.0 to -0.5 dB passes)
 
-As with a verdict, you can't build advice, edit it or read it from JSON.
+You can't build advice, edit it or read it from JSON.
 
 ## Levels
 Levels and tolerances are exact decimals with one place, and the package never rounds. If your meter gives floats, round a loudness to the nearest tenth, and either peak upward to the next one. These return none for NaN and the infinities:
@@ -106,15 +131,16 @@ Read measurements with `decode_strict` too. `json.decode` and `json.try_decode` 
 
 If there's a true peak, both functions give the same verdict.
 
-To opt in for advice, pass that function:
+To opt in for advice, or to read a record in which a sample peak stood in, pass that function:
 
 ```stet
 advice = loudspec.advise(destinations, judged_by: loudspec.judge_allowing_sample_peak)
+record = loudspec.read_record(line, judged_by: loudspec.judge_allowing_sample_peak)
 ```
 
-`judged_by` only decides whether a sample peak stands in. One does if the verdict says so, and only the opt-in gives such a verdict.
+`judged_by` only decides whether a sample peak stands in. One does if the verdict says so, and only the opt-in gives such a verdict. It never changes a record's verdict, so one that failed for having no true peak still reads back as that failure.
 
-To ban the opt-in, add this line to the `limits` block in your package.stet. `nobody may use other opt-outs` covers it too. No sample peak can then stand in for a missing true peak, in a verdict or in advice. You can still call `judge` and `advise`, and peaks that disagree still fail.
+To ban the opt-in, add this line to the `limits` block in your package.stet. `nobody may use other opt-outs` covers it too. No sample peak can then stand in for a missing true peak, in a verdict, in advice or in a record that you read. You can still call `judge` and `advise` and keep records, and peaks that disagree still fail.
 
     nobody may use audio/loudspec.judge_allowing_sample_peak
 
@@ -138,16 +164,23 @@ For every list of destinations, with or without the opt-in:
 - Printed advice begins with its kind, then the words of its mark if it has one, and then a colon.
 - Advising never overflows or panics.
 
+For every record, and every text that's read as one:
+- A record is written exactly when its verdict is what one of the two ways of judging gives for its spec and measurement.
+- With the opt-in, a record that was written reads back with the same spec, measurement and verdict. So it does without, unless a sample peak stood in, and then it's refused with `:needs_opt_in`.
+- A verdict that's read is what `judge` gives for the spec and measurement that were read with it, or, if the reader opted in, what one of the two ways gives. So no record is read as a pass if its own readings are out of its spec. That rule is checked on every call, by judging again.
+- Writing and reading never overflow or panic.
+
 It's also proved that a level can be any tenth within 10^17 LU of zero, and a tolerance any from 0 to 10^17 LU, in any combination in a spec or a measurement. And `json.try_decode` is proved to read back any spec or measurement that `json.encode` wrote.
 
 The proofs take a measurement at its word. If you put a sample peak in `true_peak`, or name the wrong gating mode, the package can't tell. They also assume the claims of Stet's standard library.
 
 These are only tested:
-- That the ban works, and that an importer has no other way to make or change a verdict or advice. The proofs cover the two ways of judging, and `advise` with either, so test/interface.sh fails if the package offers anything new, and test/importer.sh tries the misuses.
+- That the ban works, and that an importer has no other way to make or change a verdict or advice. The proofs cover the two ways of judging, and `advise` and `read_record` with either, so test/interface.sh fails if the package offers anything new, and test/importer.sh tries the misuses.
 - The text of each failure, with its amount, and the names that it gives the gating modes. That includes the words that mark a printed verdict whose peaks disagree.
 - The rest of advice: which of the three kinds with no range it is, their figures, names and failures, which gain in the range is advised, and the printed line after its colon. tests/model.tests compares those with a model that judges every gain in turn.
 - That a `judged_by` of your own can't have a sample peak stand in without the opt-in, or excuse a failure.
 - The names in JSON, and what `json.decode_strict` accepts and refuses.
+- A record's exact text, that it reads the same when it's reformatted, which other texts are refused, and the words of the errors. test/large_records.sh tries very long and deep ones.
 - The recipe for floats, which test/recipe.sh takes from this page and runs.
 
 The ranges of levels and tolerances are checked at run time, as they come in.

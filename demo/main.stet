@@ -1,5 +1,6 @@
-// An ingest desk checks a day's deliveries against its station's spec, and asks how to mend one.
-import loudspec { Destination, Measurement, Spec }
+// An ingest desk checks a day's deliveries against its station's spec, asks how to mend one, and
+// keeps a record of it.
+import loudspec { Destination, Measurement, Record, Spec }
 
 const station = Spec {
   target: -23.0,
@@ -45,4 +46,10 @@ fn main() {
         + "which lowers loudness."
     )
   }
+
+  // The desk keeps a line of JSON, and opens it again when the advertiser disputes the verdict.
+  verdict = loudspec.judge(station, advert)
+  line = loudspec.write_record(Record { spec: station, measurement: advert, verdict })
+  Console.print(line)
+  Console.print("advert.wav, from its record: {loudspec.read_record(line).verdict}")
 }

@@ -1,5 +1,5 @@
 #!/bin/sh
-# There's no limit on a record's text, so this has a built program read very long and deep ones.
+# A record's text comes from outside, so this has a built program read very long and deep ones.
 set -e
 
 package=$PWD
