@@ -150,25 +150,28 @@ For every spec and measurement, and for both ways of judging:
 - A measurement with any peak reading over the ceiling never passes.
 - A measurement passes exactly when its loudness does, its gating mode is the spec's, it has a true peak, and neither peak is over the ceiling. Only with the opt-in can a sample peak do instead of a missing true peak.
 - Without the opt-in, giving a sample peak never turns a failure into a pass.
-- A verdict has `used_sample_peak` set exactly when a sample peak stood in, or the peaks disagree. One without that mark is just what `judge` gives with the sample peak left out.
-- A verdict lists each failed item once, with its exact amount, in the order above, and nothing else. It passes exactly when that list is empty.
+- A verdict has `used_sample_peak` set exactly when a sample peak stood in for a missing true peak, or the peaks disagree. One without that mark is just what `judge` gives with the sample peak left out.
+- A verdict lists each failed item once, with its exact amount, in the order of [the table](#verdicts), and nothing else. It passes exactly when that list is empty.
 - A printed verdict begins with PASS if it passes, and with FAIL if it doesn't. `(sample peak judged in place of true peak)` comes next exactly when a sample peak stood in, and the line ends with the text of every failure.
 - The line is a bare `PASS` exactly when the gating mode, the loudness and a true peak all meet the spec, and no sample peak is over the ceiling.
 - Judging never overflows or panics.
 
 For every list of destinations, with or without the opt-in:
 - Only an empty list gets no advice.
-- When advice gives a range, a gain passes exactly when it's in that range. When it gives none, no gain passes. That holds even where a moved reading would be beyond the range of levels. Where the moved readings are all levels, a gain passes exactly when judging would pass every moved measurement.
+- When advice gives a range, a gain passes exactly when it's in that range. When it gives none, no gain passes.
+- "Passes" there means that judging would pass every measurement, moved by that gain. If a moved reading is too far from zero to be a level, it's held to the same limits by exact arithmetic.
 - The gain in a `GAIN` is in its range, and puts no peak reading over a ceiling. The advice is `NO CHANGE` exactly when a gain of zero passes.
 - Advice is marked exactly when its remedy would differ with every sample peak left out, and the mark is `:stood_in` exactly when one stood in.
 - Printed advice begins with its kind, then the words of its mark if it has one, and then a colon.
 - Advising never overflows or panics.
 
 For every record, and every text that's read as one:
-- A record is written exactly when its verdict is what one of the two ways of judging gives for its spec and measurement.
-- With the opt-in, a record that was written reads back with the same spec, measurement and verdict. So it does without, unless a sample peak stood in, and then it's refused with `:needs_opt_in`.
-- A verdict that's read is what `judge` gives for the spec and measurement that were read with it, or, if the reader opted in, what one of the two ways gives. So no record is read as a pass if its own readings are out of its spec. That rule is checked on every call, by judging again.
+- A record is written exactly when its verdict is what judging gives for its spec and measurement, with or without the opt-in.
+- The line that `write_record` gave reads back with the same spec, measurement and verdict. The one exception is when a sample peak stood in and the reader didn't opt in, which fails with `:needs_opt_in`.
+- Reading returns only a verdict that judging gives for the spec and measurement that it returns. It's `judge`'s verdict, unless the reader opted in. That rule is checked on every call, by judging again.
 - Writing and reading never overflow or panic.
+
+Once a record has been reformatted or edited, it's only tested that reading returns what the text says, and that a wrong verdict is refused.
 
 It's also proved that a level can be any tenth within 10^17 LU of zero, and a tolerance any from 0 to 10^17 LU, in any combination in a spec or a measurement. And `json.try_decode` is proved to read back any spec or measurement that `json.encode` wrote.
 
@@ -180,7 +183,8 @@ These are only tested:
 - The rest of advice: which of the three kinds with no range it is, their figures, names and failures, which gain in the range is advised, and the printed line after its colon. tests/model.tests compares those with a model that judges every gain in turn.
 - That a `judged_by` of your own can't have a sample peak stand in without the opt-in, or excuse a failure.
 - The names in JSON, and what `json.decode_strict` accepts and refuses.
-- A record's exact text, that it reads the same when it's reformatted, which other texts are refused, and the words of the errors. test/large_records.sh tries very long and deep ones.
+- A record's exact text, including the `passes`, mark and failures that other systems read from it.
+- Which malformed records are refused, and the words of the errors. test/large_records.sh tries very long and deep ones.
 - The recipe for floats, which test/recipe.sh takes from this page and runs.
 
-The ranges of levels and tolerances are checked at run time, as they come in.
+The ranges of levels and tolerances are checked at run time, as they come in. Building a spec or a measurement with one that's out of range, such as a negative tolerance, panics in your program. So convert outside numbers with `Level.of` or `Tolerance.of`, which return none for those.
