@@ -17,3 +17,18 @@ These do what README.md or NOTES.md says, but could hurt a user. Each was seen w
 4. **A system that prints floats with 17 digits spoils an ordinary record.** -19.8 becomes -19.800000000000001, which is refused with `must have at most 1 digits after the point`. The ticket asks for strict numbers, but also expects other systems to reformat records. Python's reformatting was fine. Do any of the desk's systems print that way?
 5. **A line break in a destination's name can print a second line that looks like advice.** The name `x`, a line break and `NO CHANGE: 0.0 to 0.0 dB passes` prints that under a `LIMIT` line. Names are printed as given, as the ticket for advice asked. Can they come from outsiders?
 6. **A sample peak that's given as `true_peak` gets a bare `PASS`, even under a ban.** The package can't tell, so the ban only stops use of the opt-in.
+
+## 2027-01-07: a second look, at other targets, larger projects and shipping
+**No bug found.** I tried what the first review doesn't list:
+- An importer built as a library for Python, JavaScript and Wasm. On each, 20,000 records and 20,000 lists of destinations matched a new model, in every kind and mark. Their levels were around 2^31, 2^53 and ±10^17, and their names were empty, not ASCII, or had braces or a NUL.
+- README.md's recipe on 18,000 floats, against exact decimals, on those three targets. They included every power of ten, the smallest float, and the floats on each side of every tenth and tie from -70 to 20.
+- Every value in two records removed or replaced by each other type, and every name added to every object, in three layouts (5,127 texts). Only valid records were accepted, and each error about a name or a value said where it was. A byte-order mark, CR LF and numbers of a million digits were read rightly, and a line break in an unknown name didn't reach the error's text.
+- Both bans, with the opt-in used by another package, a second copy of this one, a trusted folder or a library's export. I also tried importing proved.stet, the demo and a part, and editing a verdict's failures by `take`, `replace`, a loop and a pattern. The compiler refused each.
+- `stet release --scripts` in a clone, and the release of an importer that says `must not panic`, and its `stet prove deps`. All passed. So did `stet publish`, but it warns that programs can't assume the package's claims (`not-assumed`), and that there's no LICENSE.
+
+### For the owner to decide
+The six above still stand. These are new, and none breaks a rule.
+
+7. **A ban covers only the programs of its own `limits` block.** With the ban under `limits src/main.stet`, a second program in src/batch/ was released along with it, and printed `PASS (sample peak judged in place of true peak)`. A web page in site/ that uses the opt-in passed `stet check` too. A block with no path covered both programs, and the page needed the line in its own block. That's how Stet's limits work, but README.md speaks of "the `limits` block", as if there were one. Should it say so?
+8. **A silent file is advised a gain.** NOTES.md lets a caller give the meter's floor for silence. With README.md's `station`, a loudness and a true peak of -70.0 get `GAIN: +47.0 dB (+46.0 to +47.5 dB passes)`, though no gain mends silence. Only measuring again shows that. Should callers be told not to ask for advice on such a file?
+9. **The recipe fails a peak that's on the ceiling but for a float's error.** An F32 of -1.3, which Stet prints as -1.3 and widens unasked, becomes -1.2, and gets `FAIL: true peak 0.1 dB over the ceiling` under a ceiling of -1.3. A peak of -1.0 that's converted to an amplitude and back is -0.9999999999999997, and becomes -0.9. README.md warns that some files displayed as on the ceiling will fail, but a destination that reads hundredths would take these. Is that the price you meant?
