@@ -14,8 +14,8 @@ cp "$package/package.stet" .
 awk '
   /^```/ { if (is_code && block ~ /from_float/) printf "%s", block; is_code = !is_code; block = ""; next }
   { block = block $0 "\n" }
-' "$package/README.md" > src/main.stet
-printf '\nfn main() {}\n' >> src/main.stet
+' "$package/README.md" > recipe
+{ cat recipe; printf '\nfn main() {}\n'; } > src/main.stet
 
 cat > src/main.tests <<'END'
 import audio/loudspec { Measurement, Spec }
@@ -90,3 +90,44 @@ END
 
 stet add "$package" audio/loudspec
 stet test
+
+# Builds a desk's program, which judges by the function $1 a measurement that has the fields $2.
+build_desk() {
+  mkdir -p src/desk
+  cat recipe - > src/desk/main.stet <<END
+
+fn main() {
+  station = loudspec.Spec {
+    target: -23.0,
+    tolerance_below: 1.0,
+    tolerance_above: 0.5,
+    true_peak_ceiling: -1.0,
+    gating: :level_gated,
+  }
+  measurement = loudspec.Measurement { gating: :level_gated, $2 }
+  Console.print("{loudspec.$1(station, measurement)}")
+}
+END
+  stet build src/desk/main.stet --dev -o desk
+}
+
+expect_error() {
+  build_desk "$1" "$2"
+  status=0
+  ./desk > printed 2> logged || status=$?
+  test ! -s printed || { echo "expected an error for $2, but got: $(cat printed)"; exit 1; }
+  test "$status" = 1
+  grep -q '^error: ' logged || { cat logged; exit 1; }
+}
+
+echo "A program that puts a broken reading straight into a measurement gets an error, and no verdict."
+for broken in "F64.infinity()" "F64.nan()" "-F64.infinity()" 2e17; do
+  expect_error judge "loudness: -23.0, true_peak: peak_level(-3.0), sample_peak: peak_level($broken)"
+done
+expect_error judge_allowing_sample_peak \
+  "loudness: -23.0, true_peak: peak_level(F64.infinity()), sample_peak: peak_level(-3.0)"
+expect_error judge "loudness: loudness_level(F64.nan()), true_peak: peak_level(-3.0)"
+
+echo "It can still leave out a peak that the meter didn't take."
+build_desk judge "loudness: loudness_level(-23.0), true_peak: peak_level(-3.0)"
+test "$(./desk)" = PASS
