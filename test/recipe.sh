@@ -86,6 +86,28 @@ test "NaN, the infinities and readings beyond any level give none" {
   reading = each(0.0 / 0.0, F64.infinity(), -F64.infinity(), 2e17, -1e300)
   expect peak_level(reading) is none and loudness_level(reading) is none
 }
+
+// These results aren't optional, so no reading can reach a measurement as "not measured".
+fn converted(reading: F64, is_peak: Bool) -> Level {
+  if is_peak { peak_level(reading) } else { loudness_level(reading) }
+}
+
+test "a reading converts if it's within the range of levels, and any other is an error" (
+  bits: u64,
+  drawn: F64,
+) {
+  sign = each(1.0, -1.0)
+  reading = sign * each(
+    F64.from_bits(bits), drawn, F64.nan(), F64.infinity(), 1e300, 2e17,
+    F64(1e17).nextafter(2e17), 1e17, 1e16, 9e15, 5e-324,
+  )
+  is_peak = each(true, false)
+  if reading.abs() <= 1e17 {
+    expect (F64(converted(reading, is_peak)) - reading).abs() <= 0.101 + reading.abs() * 1e-15
+  } else {
+    expect converted(reading, is_peak) fails _
+  }
+}
 END
 
 stet add "$package" audio/loudspec
