@@ -19,6 +19,7 @@
 12. Advice that relied on a sample peak is always marked, in print too. It relied on one exactly when its kind, figures, names or failures would differ with every sample peak left out.
 13. A record that was written reads back with the same spec, measurement and verdict, for all levels and tolerances. By rule 7, one in which a sample peak stood in reads back only with the opt-in.
 14. A record is written or read only if its verdict is what judging gives for its spec and measurement, with or without the opt-in. So reading a record is having its measurement judged, as rule 7 asks.
+15. A reading that README.md's recipe can't convert never gets a verdict by accident. NaN, either infinity and a reading beyond any level are errors, for a loudness or a peak, and count as not measured only if the caller writes code to make it so.
 
 ## Other rules
 - No named profiles ship with the package. Callers write their own specs.

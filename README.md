@@ -104,19 +104,31 @@ Where a measurement has both peaks, the higher one counts. `advice.mark` is none
 You can't build advice, edit it or read it from JSON.
 
 ## Levels
-Levels and tolerances are exact decimals with one place, and the package never rounds. If your meter gives floats, round a loudness to the nearest tenth, and either peak upward to the next one. These return none for NaN and the infinities:
+Levels and tolerances are exact decimals with one place, and the package never rounds. If your meter gives floats, round a loudness to the nearest tenth, and either peak upward to the next one. These fail for NaN, the infinities and a reading beyond any level, so you can put what they give straight into a measurement:
 
 ```stet
 import audio/loudspec { Level, Lu }
 
-fn loudness_level(reading: F64) -> Level? { Level.of(try Lu.from_float(reading, :half_up)) }
+type BadReading { reading: F64 }
 
-fn peak_level(reading: F64) -> Level? { Level.of(try Lu.from_float(reading, :ceiling)) }
+BadReading is Shown {
+  fn text(self) -> LogLine { "the meter's reading of {@reading} isn't a level" }
+}
+
+fn loudness_level(reading: F64) -> Level {
+  tenths = Lu.from_float(reading, :half_up) else fail BadReading { reading }
+  Level.of(tenths) else fail BadReading { reading }
+}
+
+fn peak_level(reading: F64) -> Level {
+  tenths = Lu.from_float(reading, :ceiling) else fail BadReading { reading }
+  Level.of(tenths) else fail BadReading { reading }
+}
 ```
 
 A peak of -0.96 becomes -0.9, and fails a ceiling of -1.0, as it would at a destination that reads hundredths. So this fails some files that a meter displays as on the ceiling.
 
-Reject a reading that gives none: as a peak it would count as not measured, and the file could pass on its other peak.
+If a reading fails, reject the file. Leave a peak out only if the meter didn't take it, since the file can then pass on its other peak.
 
 Specs and measurements can be kept as JSON. `json.decode_strict<Spec>(text)` reads this one, and refuses a missing field, a negative tolerance or a level such as -23.05:
 
@@ -187,4 +199,4 @@ These are only tested:
 - Which malformed records are refused, and the words of the errors. test/large_records.sh tries very long and deep ones.
 - The recipe for floats, which test/recipe.sh takes from this page and runs.
 
-The ranges of levels and tolerances are checked at run time, as they come in. Building a spec or a measurement with one that's out of range, such as a negative tolerance, panics in your program. So convert outside numbers with `Level.of` or `Tolerance.of`, which return none for those.
+The ranges of levels and tolerances are checked at run time, as they come in. Building a spec or a measurement with one that's out of range, such as a negative tolerance, panics in your program. So convert outside numbers with `Level.of(x) else fail …` or `Tolerance.of(x) else fail …`. Without the `else`, a peak that's out of range would count as not measured.

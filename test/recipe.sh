@@ -49,7 +49,7 @@ test "a peak that's over the ceiling by less than half a tenth fails" {
 }
 
 test "a loudness that rounds onto the edge of the tolerance passes" {
-  loudness = loudness_level(-22.46) else panic("a finite reading was refused")
+  loudness = loudness_level(-22.46)
   expect loudness == -22.5
   expect loudspec.judge(station, Measurement { ..on_target, loudness }).passes()
 }
@@ -78,13 +78,14 @@ test "a loudness goes to the nearest tenth, and a tie away from zero" (tenths: T
     reading = tenths * 10 + hundredths
     is_outer_tie = hundredths.abs() == 5 and reading.abs() > (tenths * 10).abs()
     nearest = if is_outer_tie { tenths + hundredths.sign() } else { tenths }
-    expect loudness_level(F64(reading) / 100.0) == Level.of(Lu.units(nearest))
+    expect loudness_level(F64(reading) / 100.0) == Lu.units(nearest)
   }
 }
 
-test "NaN, the infinities and readings beyond any level give none" {
+test "NaN, the infinities and readings beyond any level are errors" {
   reading = each(0.0 / 0.0, F64.infinity(), -F64.infinity(), 2e17, -1e300)
-  expect peak_level(reading) is none and loudness_level(reading) is none
+  expect peak_level(reading) fails BadReading { .. }
+  expect loudness_level(reading) fails BadReading { .. }
 }
 
 // These results aren't optional, so no reading can reach a measurement as "not measured".
@@ -139,7 +140,7 @@ expect_error() {
   ./desk > printed 2> logged || status=$?
   test ! -s printed || { echo "expected an error for $2, but got: $(cat printed)"; exit 1; }
   test "$status" = 1
-  grep -q '^error: ' logged || { cat logged; exit 1; }
+  grep -q "^error: the meter's reading of .* isn't a level" logged || { cat logged; exit 1; }
 }
 
 echo "A program that puts a broken reading straight into a measurement gets an error, and no verdict."
