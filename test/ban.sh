@@ -1,0 +1,77 @@
+#!/bin/sh
+# Copies README.md's ban on the opt-in into a project that has two programs, as a user would.
+set -e
+
+package=$PWD
+project=$(mktemp -d)
+trap 'rm -rf "$project"' EXIT
+cd "$project"
+
+mkdir -p src/batch
+cp "$package/package.stet" .
+
+opt_in=judge_allowing_sample_peak
+
+# Writes the program $1, which judges a file with no true peak by the function $2.
+write() {
+  cat > "$1" <<END
+import audio/loudspec { Measurement, Spec }
+
+fn printed_verdict() -> Text {
+  station = Spec {
+    target: -23.0,
+    tolerance_below: 1.0,
+    tolerance_above: 0.5,
+    true_peak_ceiling: -1.0,
+    gating: :level_gated,
+  }
+  archive = Measurement { loudness: -23.0, gating: :level_gated, sample_peak: -3.0 }
+  "{loudspec.$2(station, archive)}"
+}
+
+fn main() { Console.print(printed_verdict()) }
+END
+}
+
+build() {
+  stet build "$1" -o built > build.log 2>&1
+}
+
+# Checks that the file $1 doesn't build with the opt-in, and does without it.
+expect_ban() {
+  write "$1" $opt_in
+  if build "$1"; then
+    echo "$1 built with the opt-in"
+    exit 1
+  fi
+  grep -q "^$1:.* over-limits: .*$opt_in" build.log || { cat build.log; exit 1; }
+
+  write "$1" judge
+  build "$1" || { cat build.log; exit 1; }
+  test "$(./built)" = "FAIL: no true-peak reading"
+}
+
+write src/main.stet judge
+write src/batch/main.stet judge
+stet add "$package" audio/loudspec
+cp package.stet unlimited
+
+# Gives the project the limits of README.md's example number $1, with the ban in the form $2.
+copy_limits() {
+  awk -v wanted="$1" '
+    /^    (limits|nobody may use)/ && !is_example { is_example = 1; count += 1 }
+    /^[^ ]/ { is_example = 0 }
+    is_example && count == wanted { print substr($0, 5) }
+  ' "$package/README.md" | sed "s|audio/loudspec.$opt_in|$2|" > limits
+
+  # A line that's shown by itself goes in the block that `stet new` writes.
+  grep -q '^limits' limits || printf 'limits src/main.stet\n  %s\n' "$(cat limits)" > limits
+  cat unlimited limits > package.stet
+}
+
+for form in audio/loudspec.$opt_in "other opt-outs"; do
+  echo "A ban on $form covers both programs."
+  copy_limits 1 "$form"
+  expect_ban src/main.stet
+  expect_ban src/batch/main.stet
+done
