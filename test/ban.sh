@@ -1,5 +1,6 @@
 #!/bin/sh
-# Copies README.md's ban on the opt-in into a project that has two programs, as a user would.
+# Copies README.md's ban on the opt-in into a project, as a user would, and tries the opt-in in each
+# kind of program that a project can have.
 set -e
 
 package=$PWD
@@ -7,13 +8,24 @@ project=$(mktemp -d)
 trap 'rm -rf "$project"' EXIT
 cd "$project"
 
-mkdir -p src/batch
+mkdir -p src/batch tools/seed hosts site/src
 cp "$package/package.stet" .
+printf '\nui site/\n' >> package.stet
+printf '<!doctype html>\n<html lang="en"><head><title>Desk</title>%%SCRIPTS%%%%STYLES%%</head><body></body></html>\n' \
+  > site/index.html
 
 opt_in=judge_allowing_sample_peak
+page=site/src/app.stet
+library=hosts/desk.stet
+files="src/main.stet src/batch/main.stet tools/seed/main.stet $library $page"
 
-# Writes the program $1, which judges a file with no true peak by the function $2.
+# Writes the program, library or page $1, which judges a file with no true peak by the function $2.
 write() {
+  case $1 in
+    "$page") way_in='view Page() { <p>{printed_verdict()}</p> }' ;;
+    "$library") way_in='export fn verdict() -> Text { printed_verdict() }' ;;
+    *) way_in='fn main() { Console.print(printed_verdict()) }' ;;
+  esac
   cat > "$1" <<END
 import audio/loudspec { Measurement, Spec }
 
@@ -29,12 +41,16 @@ fn printed_verdict() -> Text {
   "{loudspec.$2(station, archive)}"
 }
 
-fn main() { Console.print(printed_verdict()) }
+$way_in
 END
 }
 
 build() {
-  stet build "$1" -o built > build.log 2>&1
+  case $1 in
+    "$page") stet build site ;;
+    "$library") stet build "$1" --lib c -o tmp/c ;;
+    *) stet build "$1" -o built ;;
+  esac > build.log 2>&1
 }
 
 # Checks that the file $1 doesn't build with the opt-in, and does without it.
@@ -48,11 +64,12 @@ expect_ban() {
 
   write "$1" judge
   build "$1" || { cat build.log; exit 1; }
-  test "$(./built)" = "FAIL: no true-peak reading"
+  case $1 in
+    */main.stet) test "$(./built)" = "FAIL: no true-peak reading" ;;
+  esac
 }
 
-write src/main.stet judge
-write src/batch/main.stet judge
+for file in $files; do write "$file" judge; done
 stet add "$package" audio/loudspec
 cp package.stet unlimited
 
@@ -70,8 +87,11 @@ copy_limits() {
 }
 
 for form in audio/loudspec.$opt_in "other opt-outs"; do
-  echo "A ban on $form covers both programs."
+  echo "A ban on $form covers every program, library and page, as the first example has it."
   copy_limits 1 "$form"
-  expect_ban src/main.stet
-  expect_ban src/batch/main.stet
+  for file in $files; do expect_ban "$file"; done
+
+  echo "As the second has it, it covers the programs in src, and the page."
+  copy_limits 2 "$form"
+  for file in src/main.stet src/batch/main.stet $page; do expect_ban "$file"; done
 done
