@@ -11,7 +11,7 @@
 4. A measurement with no true peak fails, unless I opted in to having its sample peak judged.
 5. A verdict that relied on a sample peak is always marked as such, in print too. If the peaks disagree, that failure's own words are the printed mark.
 6. A verdict lists every failed item and how far over or under it was, and a passing verdict lists none.
-7. An importer can only get a verdict by having a measurement judged, or advice by asking for it, and can't change either. If it bans the opt-in, in either form, no sample peak stands in for a missing true peak, and it can still judge and ask for advice without the opt-in.
+7. An importer can only get a verdict by having a measurement judged, or advice by asking for it, and can't change either. If it bans the opt-in, in either form, no sample peak stands in for a missing true peak, and it can still judge and ask for advice without the opt-in. A ban covers only the programs of its own `limits` block, so README.md shows how to cover all of a project's, and its web page.
 8. Without the opt-in, giving a sample peak can turn a pass into a failure, but never a failure into a pass.
 9. A verdict that isn't marked is just what `judge` gives for that measurement with its sample peak left out.
 10. When advice gives a range, a gain passes exactly when it's in that range, and the advised gain is in it. A gain passes if every destination's measurement, with its loudness and peaks moved by that gain, passes its own spec.

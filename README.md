@@ -152,9 +152,29 @@ record = loudspec.read_record(line, judged_by: loudspec.judge_allowing_sample_pe
 
 `judged_by` only decides whether a sample peak stands in. One does if the verdict says so, and only the opt-in gives such a verdict. It never changes a record's verdict, so one that failed for having no true peak still reads back as that failure.
 
-To ban the opt-in, add this line to the `limits` block in your package.stet. `nobody may use other opt-outs` covers it too. No sample peak can then stand in for a missing true peak, in a verdict, in advice or in a record that you read. You can still call `judge` and `advise` and keep records, and peaks that disagree still fail.
+## Banning the opt-in
+Under a ban, a program that uses the opt-in doesn't build. No sample peak can then stand in for a missing true peak, in a verdict, in advice or in a record that you read. You can still call `judge` and `advise` and keep records, and peaks that disagree still fail.
 
-    nobody may use audio/loudspec.judge_allowing_sample_peak
+A ban is a line of a `limits` block in your package.stet, and **it covers only the programs of that block.** The `limits src/main.stet` that `stet new` writes covers just that one program. A block with no path covers every program, library and web page in the project, including those that you add later:
+
+    limits
+      nobody may use audio/loudspec.judge_allowing_sample_peak
+
+A program can have only one block, so that has to be the project's only one. If you have one already, take its path off and add the line to it.
+
+If you need several blocks, **put the ban in every one, and give every program a block.** One that no block covers, such as tools/seed/main.stet under the blocks below, can still use the opt-in. A folder's block covers each program whose main file is inside that folder.
+
+**A web page needs the ban in its own block,** if it has one, since a server's block doesn't cover it. `stet new` gives a page `limits site`, because a page and a program can't share `may` lines. This covers the page and every program in src:
+
+    limits src
+      may run nothing
+      nobody may use audio/loudspec.judge_allowing_sample_peak
+
+    limits site
+      may connect to self
+      nobody may use audio/loudspec.judge_allowing_sample_peak
+
+In any of these blocks, `nobody may use other opt-outs` bans the opt-in too.
 
 ## What's proved
 For every spec and measurement, and for both ways of judging:
@@ -190,7 +210,7 @@ It's also proved that a level can be any tenth within 10^17 LU of zero, and a to
 The proofs take a measurement at its word. If you put a sample peak in `true_peak`, or name the wrong gating mode, the package can't tell. They also assume the claims of Stet's standard library.
 
 These are only tested:
-- That the ban works, and that an importer has no other way to make or change a verdict or advice. The proofs cover the two ways of judging, and `advise` and `read_record` with either, so test/interface.sh fails if the package offers anything new, and test/importer.sh tries the misuses.
+- That the ban works, and that an importer has no other way to make or change a verdict or advice. The proofs cover the two ways of judging, and `advise` and `read_record` with either, so test/interface.sh fails if the package offers anything new, and test/importer.sh tries the misuses. test/ban.sh takes the `limits` blocks from this page, and tries them on programs, a library and a web page.
 - The text of each failure, with its amount, and the names that it gives the gating modes. That includes the words that mark a printed verdict whose peaks disagree.
 - The rest of advice: which of the three kinds with no range it is, their figures, names and failures, which gain in the range is advised, and the printed line after its colon. tests/model.tests compares those with a model that judges every gain in turn.
 - That a `judged_by` of your own can't have a sample peak stand in without the opt-in, or excuse a failure.

@@ -76,14 +76,18 @@ cp package.stet unlimited
 # Gives the project the limits of README.md's example number $1, with the ban in the form $2.
 copy_limits() {
   awk -v wanted="$1" '
-    /^    (limits|nobody may use)/ && !is_example { is_example = 1; count += 1 }
+    /^    limits/ && !is_example { is_example = 1; count += 1 }
     /^[^ ]/ { is_example = 0 }
     is_example && count == wanted { print substr($0, 5) }
   ' "$package/README.md" | sed "s|audio/loudspec.$opt_in|$2|" > limits
-
-  # A line that's shown by itself goes in the block that `stet new` writes.
-  grep -q '^limits' limits || printf 'limits src/main.stet\n  %s\n' "$(cat limits)" > limits
   cat unlimited limits > package.stet
+}
+
+# Checks that the file $1 builds with the opt-in.
+expect_no_ban() {
+  write "$1" $opt_in
+  build "$1" || { cat build.log; exit 1; }
+  write "$1" judge
 }
 
 for form in audio/loudspec.$opt_in "other opt-outs"; do
@@ -94,4 +98,9 @@ for form in audio/loudspec.$opt_in "other opt-outs"; do
   echo "As the second has it, it covers the programs in src, and the page."
   copy_limits 2 "$form"
   for file in src/main.stet src/batch/main.stet $page; do expect_ban "$file"; done
+
+  echo "As README.md warns, it misses a program with no block, and a page whose block lacks it."
+  expect_no_ban tools/seed/main.stet
+  sed '/^limits site/,$ { /nobody may use/d; }' limits | cat unlimited - > package.stet
+  expect_no_ban $page
 done
