@@ -35,23 +35,39 @@ test "a peak that's a whole tenth stays as it is" {
   expect peak_level(-0.3) == -0.3
 }
 
-test "a peak that's on the ceiling or just under it passes" {
-  true_peak = peak_level(each(-1.0, -1.04))
+test "a peak that's on the ceiling, to the nearest thousandth, or just under it passes" {
+  true_peak = peak_level(each(-0.9999999999999997, -0.9996, -0.9995, -1.0, -1.04))
   expect true_peak == -1.0
-  expect loudspec.judge(station, Measurement { ..on_target, true_peak }).passes()
+  expect "{loudspec.judge(station, Measurement { ..on_target, true_peak })}" == "PASS"
 }
 
 test "a peak that's over the ceiling by less than half a tenth fails" {
-  true_peak = peak_level(-0.96)
+  true_peak = peak_level(each(-0.9994, -0.999, -0.96))
   expect true_peak == -0.9
-  expect loudspec.judge(station, Measurement { ..on_target, true_peak }).failures
-    == [:true_peak_over(by: 0.1)]
+  verdict = loudspec.judge(station, Measurement { ..on_target, true_peak })
+  expect verdict.failures == [:true_peak_over(by: 0.1)]
+  expect "{verdict}" == "FAIL: true peak 0.1 dB over the ceiling"
+}
+
+test "above zero, a peak's tie goes upward" {
+  expect peak_level(0.0004) == 0.0
+  expect peak_level(0.0005) == 0.1
+}
+
+test "a 32-bit float that's on the ceiling passes" {
+  reading: F32 = -1.3
+  measurement = Measurement { ..on_target, true_peak: peak_level(reading) }
+  expect loudspec.judge(Spec { ..station, true_peak_ceiling: -1.3 }, measurement).passes()
 }
 
 test "a loudness that rounds onto the edge of the tolerance passes" {
   loudness = loudness_level(-22.46)
   expect loudness == -22.5
   expect loudspec.judge(station, Measurement { ..on_target, loudness }).passes()
+}
+
+test "a loudness isn't rounded to a thousandth first" {
+  expect loudness_level(-22.4496) == -22.4
 }
 
 // These reach from below any meter's floor to well over full scale.
