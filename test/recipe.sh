@@ -76,17 +76,33 @@ type Tenths = Int where -2000 <= it <= 2000
 // How far a reading is from a ceiling, in billionths of a decibel.
 type Offset = Int where -300_000_000 <= it <= 300_000_000
 
-test "a peak passes exactly when the meter's own reading is at or under the ceiling" (
+test "a peak passes exactly when it's at or under the ceiling, to the nearest thousandth" (
   tenths: Tenths,
-  offset: Offset,
+  drawn: Offset,
 ) {
+  offset = each(drawn, drawn / 300, 499_999, 500_000, 500_001)
   destination = Spec { ..station, true_peak_ceiling: Lu.units(tenths) }
   peak = peak_level(F64(tenths * 100_000_000 + offset) / 1e9)
   measurement = each(
     Measurement { ..on_target, true_peak: peak },
     Measurement { ..on_target, true_peak: destination.true_peak_ceiling, sample_peak: peak },
   )
-  expect loudspec.judge(destination, measurement).passes() == (offset <= 0)
+  // A tie goes away from zero, so it only comes down to a ceiling that's below zero.
+  expect loudspec.judge(destination, measurement).passes()
+    == (offset < 500_000 or (offset == 500_000 and tenths < 0))
+}
+
+test "a peak that's any tenth but for a float's error becomes that tenth" {
+  for tenths in -2000..=2000 {
+    exact = F64(tenths) / 10.0
+    amplitude = F64(10.0).pow(exact / 20.0)
+    for reading in [
+      F64(F32(exact)), 20.0 * amplitude.log10(), 20.0 * F64(F32(amplitude)).log10(),
+      exact.nextafter(1000.0), exact.nextafter(-1000.0),
+    ] {
+      expect peak_level(reading) == Lu.units(tenths)
+    }
+  }
 }
 
 test "a loudness goes to the nearest tenth, and a tie away from zero" (tenths: Tenths) {
