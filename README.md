@@ -104,11 +104,12 @@ Where a measurement has both peaks, the higher one counts. `advice.mark` is none
 You can't build advice, edit it or read it from JSON.
 
 ## Levels
-Levels and tolerances are exact decimals with one place, and the package never rounds. If your meter gives floats, round a loudness to the nearest tenth, and either peak upward to the next one. These fail for NaN, the infinities and a reading beyond any level, so you can put what they give straight into a measurement:
+Levels and tolerances are exact decimals with one place, and the package never rounds. If your meter gives floats, round a loudness to the nearest tenth. Round either peak to the nearest thousandth, which takes out a float's error, and then upward to a tenth. A tie goes away from zero. These fail for NaN, the infinities and a reading beyond any level, so you can put what they give straight into a measurement:
 
 ```stet
 import audio/loudspec { Level, Lu }
 
+type Thousandths = Decimal(3)
 type BadReading { reading: F64 }
 
 BadReading is Shown {
@@ -121,12 +122,14 @@ fn loudness_level(reading: F64) -> Level {
 }
 
 fn peak_level(reading: F64) -> Level {
-  tenths = Lu.from_float(reading, :ceiling) else fail BadReading { reading }
+  // A reading that doesn't fit is broken, or so large that it's whole and needs no rounding.
+  thousandths = Thousandths.from_float(reading, :half_up) else return loudness_level(reading)
+  tenths = Lu.from_decimal(thousandths, :ceiling) else fail BadReading { reading }
   Level.of(tenths) else fail BadReading { reading }
 }
 ```
 
-A peak of -0.96 becomes -0.9, and fails a ceiling of -1.0, as it would at a destination that reads hundredths. So this fails some files that a meter displays as on the ceiling.
+A peak then passes exactly when the meter's reading, to the nearest thousandth, is at or under the ceiling. So **a peak that's over by no more than half a thousandth (0.0005 dB) can pass.** Under a ceiling of -1.0, -0.9999999999999997 and -0.9995 pass, and -0.9994 fails. A peak of -0.96 fails too, as it would at a destination that reads hundredths, though a meter may display it as on the ceiling.
 
 If a reading fails, reject the file. Leave a peak out only if the meter didn't take it, since the file can then pass on its other peak.
 
