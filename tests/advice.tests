@@ -222,6 +222,29 @@ test "names are printed as given, and may repeat" (any_name: Text) {
     == "MEASURE AGAIN: no true-peak reading for " + name + "; no true-peak reading for " + name
 }
 
+test "a line feed in a name prints as a space, and stays in the name that a program reads" {
+  name = "x\nNO CHANGE: 0.0 to 0.0 dB passes"
+  destinations = [Destination { ..going_to(["station"], -26.0, -1.5)[0], name }]
+  expect line_for(destinations)
+    == "LIMIT: after +2.0 dB, "
+      + "the peak is 1.5 dB over the ceiling for x NO CHANGE: 0.0 to 0.0 dB passes"
+  expect advice_for(destinations).remedy == :limit(gain: 2.0, over_by: 1.5, name)
+}
+
+test "a carriage return or a tab in a name prints as a space, and an accent as given" {
+  var destinations = going_to(["station", "stream"], -20.0, -5.5)
+  destinations[0].name = "station\r"
+  destinations[1].name = "web\tTélé"
+  expect line_for(destinations)
+    == "SEPARATE MASTERS: web Télé needs at least +5.0 dB, but station  allows at most -2.5 dB"
+}
+
+test "each character that breaks a line prints as one space" {
+  var destinations = going_to(["station"], -23.0, none)
+  destinations[0].name = "a\r\nb\u{2028}c\u{85}d"
+  expect line_for(destinations) == "MEASURE AGAIN: no true-peak reading for a  b c d"
+}
+
 const top: Level = 100_000_000_000_000_000
 const bottom: Level = -100_000_000_000_000_000
 
