@@ -303,6 +303,13 @@ pub proof fn printed_advice_begins_with_its_kind_and_mark(advice: Advice) {
   )
 }
 
+// No name can start a second line that passes for advice, or move a terminal's cursor.
+pub proof fn printed_advice_is_one_line(advice: Advice) {
+  claim every code in utf8_chars("{advice}") {
+    not (code <= 0x1f or 0x7f <= code <= 0x9f or code == 0x2028 or code == 0x2029)
+  }
+}
+
 // Writing and reading can fail, so these laws are functions that make the calls.
 
 pub fn a_record_is_written_exactly_when_its_verdict_is_right(record: Record) {

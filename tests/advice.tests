@@ -214,12 +214,33 @@ test "a sample peak that only breaks a tie marks the advice if the name changes"
     == "LIMIT: after +2.0 dB, the peak is 1.5 dB over the ceiling for station"
 }
 
-test "names are printed as given, and may repeat" (any_name: Text) {
-  name: Text = each(any_name, "", " Télé \"2\": a;\n")
+fn printed_char(char: Char) -> Text {
+  if "{char}".has_controls() or char == '\u{2028}' or char == '\u{2029}' { " " } else { "{char}" }
+}
+
+// Every character up to well past the last that prints as a space, and a few beyond.
+const many_characters = Text.from_chars(List.filled_by(0x2100, i => Char.of(u32(i)) else never))
+  + "\u{feff}\u{fffd}\u{1f50a}\u{10ffff}"
+
+test "names print as given but for what could break the line, and may repeat" (any_name: Text) {
+  name: Text = each(any_name, "", " Télé \"2\": a;\n", many_characters)
+  printed = name.char_list().map(printed_char).join("")
   unmeasured = Measurement { loudness: -23.0, gating: :level_gated }
   destination = Destination { name, spec: station, measurement: unmeasured }
   expect line_for([destination, destination])
-    == "MEASURE AGAIN: no true-peak reading for " + name + "; no true-peak reading for " + name
+    == "MEASURE AGAIN: no true-peak reading for {printed}; no true-peak reading for {printed}"
+  failure = NamedFailure { name, failure: :no_true_peak }
+  expect advice_for([destination, destination]).remedy == :measure_again([failure, failure])
+}
+
+test "a sample peak marks the advice if the name changes, though the two names print alike" {
+  var destinations = going_to(["station"], -26.0, true_peak: -1.6, sample_peak: -1.5)
+    + going_to(["station"], -26.0, true_peak: -1.5)
+  destinations[0].name = "a\nb"
+  destinations[1].name = "a b"
+  expect line_for(destinations)
+    == "LIMIT (sample peak above true peak): "
+      + "after +2.0 dB, the peak is 1.5 dB over the ceiling for a b"
 }
 
 test "a line feed in a name prints as a space, and stays in the name that a program reads" {

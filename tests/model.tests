@@ -110,19 +110,20 @@ fn model_line(destinations: [Destination], opts_in: Bool) -> Text {
   })
 
   (heading, details) = unmarked_line(destinations, opts_in)
+  printed = details.replace("\n", " ")  // The mark still goes by the names as they were given.
   if (heading, details) == unmarked_line(without_sample_peaks, opts_in) {
-    "{heading}: {details}"
+    "{heading}: {printed}"
   } else if stood_in {
-    "{heading} (sample peak judged in place of true peak): {details}"
+    "{heading} (sample peak judged in place of true peak): {printed}"
   } else {
-    "{heading} (sample peak above true peak): {details}"
+    "{heading} (sample peak above true peak): {printed}"
   }
 }
 
 // The values are close together, so that ties and edges are common.
 fn draw_destination(edit rng: random.Rng) -> Destination {
   Destination {
-    name: ["a", "b", "c"][rng.below(3)],
+    name: ["a", "b", "c", "d e", "d\ne"][rng.below(5)],
     spec: Spec {
       target: Lu.units(-230 + rng.below(7)),
       tolerance_below: Lu.units(rng.below(7)),
