@@ -21,6 +21,7 @@
 14. A record is written or read only if its verdict is what judging gives for its spec and measurement, with or without the opt-in. So reading a record is having its measurement judged, as rule 7 asks.
 15. A reading that README.md's recipe can't convert never gets a verdict by accident. NaN, either infinity and a reading beyond any level are errors, for a loudness or a peak, and count as not measured only if the caller writes code to make it so.
 16. By README.md's recipe, a peak passes exactly when the meter's reading, to the nearest thousandth with a tie away from zero, is at or under the ceiling. Judging itself never rounds.
+17. Printed advice is one line, whatever the names. The names that a program reads from advice are exactly as given, and the mark goes by those.
 
 ## Other rules
 - No named profiles ship with the package. Callers write their own specs.

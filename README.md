@@ -94,7 +94,9 @@ A gain is whole tenths of a decibel, and moves every loudness and peak by that a
 | `:no_change(lowest, highest)` | The master passes as it is, and with any gain in that range. | `NO CHANGE: -1.5 to 0.0 dB passes` |
 | `:gain(gain, lowest, highest)` | The gains in that range pass, and `gain` is the one to use. | `GAIN: -3.2 dB (-4.2 to -2.7 dB passes)` |
 
-Each destination has a gain that would hit its target. The aim is halfway between the lowest and highest of those, or the tenth below, and `gain` is the passing one that's nearest to it. Where destinations tie, the earliest is named. Names are printed as given, and may repeat.
+Each destination has a gain that would hit its target. The aim is halfway between the lowest and highest of those, or the tenth below, and `gain` is the passing one that's nearest to it. Where destinations tie, the earliest is named.
+
+Names may hold anything, and may repeat. Printed advice is always one line: each control character in a name (U+0000 to U+001F and U+007F to U+009F), and each U+2028 or U+2029, prints as one space, and every other character as given. The names in `advice.remedy` are exactly as given, and the mark goes by those.
 
 Where a measurement has both peaks, the higher one counts. `advice.mark` is none unless the remedy would differ with every sample peak left out. It's then `:stood_in` if any [stood in for a true peak](#judging-a-sample-peak), and otherwise `:above_true_peak`. In print it goes before the first colon:
 
@@ -198,6 +200,7 @@ For every list of destinations, with or without the opt-in:
 - The gain in a `GAIN` is in its range, and puts no peak reading over a ceiling. The advice is `NO CHANGE` exactly when a gain of zero passes.
 - Advice is marked exactly when its remedy would differ with every sample peak left out, and the mark is `:stood_in` exactly when one stood in.
 - Printed advice begins with its kind, then the words of its mark if it has one, and then a colon.
+- Printed advice is one line, whatever the names. It has no control character, U+2028 or U+2029.
 - Advising never overflows or panics.
 
 For every record, and every text that's read as one:
@@ -215,7 +218,8 @@ The proofs take a measurement at its word. If you put a sample peak in `true_pea
 These are only tested:
 - That the ban works, and that an importer has no other way to make or change a verdict or advice. The proofs cover the two ways of judging, and `advise` and `read_record` with either, so test/interface.sh fails if the package offers anything new, and test/importer.sh tries the misuses. test/ban.sh takes the `limits` blocks from this page, and tries them on programs, a library and a web page.
 - The text of each failure, with its amount, and the names that it gives the gating modes. That includes the words that mark a printed verdict whose peaks disagree.
-- The rest of advice: which of the three kinds with no range it is, their figures, names and failures, which gain in the range is advised, and the printed line after its colon. tests/model.tests compares those with a model that judges every gain in turn.
+- The rest of advice: which of the three kinds with no range it is, their figures, names and failures, which gain in the range is advised, and the words after the printed line's colon. tests/model.tests compares those with a model that judges every gain in turn.
+- That a name prints as given, but for one space in place of each character that could break the line.
 - That a `judged_by` of your own can't have a sample peak stand in without the opt-in, or excuse a failure.
 - The names in JSON, and what `json.decode_strict` accepts and refuses.
 - A record's exact text, including the `passes`, mark and failures that other systems read from it.

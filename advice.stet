@@ -166,9 +166,37 @@ fn headroom(destination: Destination) -> Lu {
 
 Advice is Shown {
   fn text(self) -> Text {
+    claim is_one_line(result)
+
     printed_mark = if @mark is some(mark) { " ({mark.label})" } else { "" }
-    "{heading(@remedy)}{printed_mark}: {details(@remedy)}"
+    start = "{heading(@remedy)}{printed_mark}: "
+    rest = on_one_line(details(@remedy))
+    proof printable_ascii_is_one_line(start)
+    proof utf8_chars_join(start, rest)
+
+    start + rest
   }
+}
+
+// Names may hold anything, and a line break in one would start a line that could pass for advice.
+// `is_unsafe_to_print` won't do here, since a name's direction marks have to print as given.
+fn on_one_line(text: Str) -> Text {
+  claim is_one_line(result)
+
+  var line = ""
+  for char in text.chars {
+    invariant is_one_line(line)
+
+    printed = match char {
+      '\u{0}'..='\u{1f}' | '\u{7f}'..='\u{9f}' | '\u{2028}' | '\u{2029}' => ' '
+      else => char
+    }
+
+    proof utf8_push(line, Int(printed))
+    line.push_char(printed)
+  }
+
+  line
 }
 
 fn heading(remedy: Remedy) -> Str {
@@ -216,6 +244,20 @@ spec fn offers(remedy: Remedy, gain: Lu) -> Bool {
     :no_change(lowest, highest) | :gain(_, lowest, highest) => lowest <= gain <= highest
     :measure_again(_) | :separate_masters(_, _, _, _) | :limit(_, _, _) => false
   }
+}
+
+spec fn is_one_line(text: [u8]) -> Bool {
+  every code in utf8_chars(text) {
+    not (code <= 0x1f or 0x7f <= code <= 0x9f or code == 0x2028 or code == 0x2029)
+  }
+}
+
+proof fn printable_ascii_is_one_line(text: [u8]) {
+  require every byte in text { ' ' <= byte <= '~' }
+
+  claim is_one_line(text)
+
+  if text.size > 0 { printable_ascii_is_one_line(text[1..]) }
 }
 
 spec fn failures_listed(remedy: Remedy) -> Int {

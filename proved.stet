@@ -300,7 +300,9 @@ pub proof fn printed_advice_begins_with_its_kind_and_mark(advice: Advice) {
       some(:stood_in) => " (sample peak judged in place of true peak): "
       some(:above_true_peak) => " (sample peak above true peak): "
     }
-  )
+  ) by {
+    cases advice.remedy
+  }
 }
 
 // No name can start a second line that passes for advice, or move a terminal's cursor.

@@ -1,5 +1,6 @@
 #!/bin/sh
 # There's no limit on destinations, so this asks a built program for advice on a million of them.
+# Nor is there one on a name, so it also prints one with millions of line breaks.
 set -e
 
 package=$PWD
@@ -32,6 +33,11 @@ fn main() {
   opted_in =
     loudspec.advise(destinations, judged_by: loudspec.judge_allowing_sample_peak) else return
   Console.print("{opted_in}")
+
+  name = "é\r\n\u{2028}".repeat(5_000_000)
+  long = loudspec.advise([Destination { name, spec: station, measurement }]) else return
+  line = "MEASURE AGAIN: no true-peak reading for " + "é   ".repeat(5_000_000)
+  Console.print("{"{long}" == line}")
 }
 END
 
@@ -42,4 +48,5 @@ tmp/main > printed
 diff -u - printed <<'END'
 1000000
 LIMIT (sample peak judged in place of true peak): after +2.0 dB, the peak is 1.5 dB over the ceiling for 999999
+true
 END
