@@ -27,7 +27,7 @@
 - No named profiles ship with the package. Callers write their own specs.
 - The loudness and the peak are still judged when the gating mode is wrong, and their failures are listed too.
 - A level is within 10^17 LU of zero, and a tolerance is from 0 to 10^17 LU, so that every distance can be held exactly.
-- There's no level for the minus infinity that some meters report for silence. The caller rejects such a file, or gives the meter's floor.
+- There's no level for the minus infinity that some meters report for silence. The meter's floor will do only for judging. A silent file is to be rejected without asking for advice, since the package can't tell it from a quiet one, and would advise a gain.
 - A caller opts in for advice, or for reading a record, by passing `judge_allowing_sample_peak` itself. The package never calls that function, and has no second opt-in, since a ban by name would refuse the one and miss the other.
 - Advice's figures are exact for all levels and tolerances, even where a moved reading would be beyond the range of levels.
 - Advice knows a destination only by its name. So if a sample peak only changes which of two destinations with one name is named, the advice isn't marked.

@@ -84,6 +84,8 @@ if loudspec.advise(destinations) is some(advice) { Console.print("{advice}") }
 
 **Advice is a prediction, so measure the rendered file again,** above all after limiting, which lowers loudness.
 
+**Reject a silent file without asking for advice.** There's no level for the minus infinity that some meters report for silence, and the meter's floor, such as -70.0, will do in its place only for judging. The package can't tell that from a quiet file, so it would advise `GAIN: +47.0 dB` for the station, though no gain mends silence.
+
 A gain is whole tenths of a decibel, and moves every loudness and peak by that amount. It passes if every measurement, so moved, passes its own spec. `advice.remedy` is the first of these that applies:
 
 | Remedy | When | In print |
@@ -133,7 +135,7 @@ fn peak_level(reading: F64) -> Level {
 
 A peak then passes exactly when the meter's reading, to the nearest thousandth, is at or under the ceiling. So **a peak that's over by no more than half a thousandth (0.0005 dB) can pass.** Under a ceiling of -1.0, -0.9999999999999997 and -0.9995 pass, and -0.9994 fails. A peak of -0.96 fails too, as it would at a destination that reads hundredths, though a meter may display it as on the ceiling.
 
-If a reading fails, reject the file. Leave a peak out only if the meter didn't take it, since the file can then pass on its other peak.
+If a reading fails, reject the file. That includes the minus infinity of [a silent one](#advice). Leave a peak out only if the meter didn't take it, since the file can then pass on its other peak.
 
 Specs and measurements can be kept as JSON. `json.decode_strict<Spec>(text)` reads this one, and refuses a missing field, a negative tolerance or a level such as -23.05:
 

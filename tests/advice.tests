@@ -285,6 +285,14 @@ test "figures are exact where a moved reading would be beyond the range of level
     == "GAIN: -200000000000000000.0 dB (-200000000000000000.0 to -200000000000000000.0 dB passes)"
 }
 
+// The package can't tell silence from a quiet file, so README.md has the caller reject it.
+test "a meter's floor is judged and advised like any other reading" {
+  destinations = going_to(["station"], loudness: -70.0, true_peak: -70.0)
+  expect "{judge(station, destinations[0].measurement)}"
+    == "FAIL: loudness 46.0 LU under the lower limit"
+  expect line_for(destinations) == "GAIN: +47.0 dB (+46.0 to +47.5 dB passes)"
+}
+
 test "an empty list gets no advice" {
   expect advise([]) is none and advise([], judged_by: judge_allowing_sample_peak) is none
 }
