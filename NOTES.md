@@ -1,8 +1,7 @@
 # Notes
 
 ## Open questions
-- **Should an importer that bans the opt-in be able to read a record in which a sample peak stood in?** The ticket for records says that every written record reads back, but rule 7 says that no sample peak stands in under a ban. If such a record could be read, anyone could get that pass by typing one. I kept rule 7, so reading that record takes the opt-in, and without it the error says so. Every other record reads back either way.
-- **Should a record whose verdict is wrong for its spec and measurement be readable in some form?** The ticket doesn't list it among the refusals, but reading it would give a verdict that nobody judged, against rules 1 to 9. I refuse it. So if a later ticket changes how files are judged, it has to say what becomes of the records from before.
+None.
 
 ## Rules that must always hold
 1. A loudness passes exactly when it's at least the target minus the lower tolerance, and at most the target plus the upper one.
@@ -20,7 +19,7 @@
 13. A record that was written reads back with the same spec, measurement and verdict, for all levels and tolerances. By rule 7, one in which a sample peak stood in reads back only with the opt-in.
 14. A record is written or read only if its verdict is what judging gives for its spec and measurement, with or without the opt-in. So reading a record is having its measurement judged, as rule 7 asks.
 15. A reading that README.md's recipe can't convert never gets a verdict by accident. NaN, either infinity and a reading beyond any level are errors, for a loudness or a peak, and count as not measured only if the caller writes code to make it so.
-16. By README.md's recipe, a peak passes exactly when the meter's reading, to the nearest thousandth with a tie away from zero, is at or under the ceiling. Judging itself never rounds.
+16. By README.md's recipe, a peak passes exactly when the meter's reading, to the nearest thousandth with a tie away from zero, is at or under the ceiling. Judging itself never rounds, and rule 3 is about the tenths that it's given.
 17. Printed advice is one line, whatever the names. The names that a program reads from advice are exactly as given, and the mark goes by those.
 
 ## Other rules
@@ -31,6 +30,7 @@
 - A caller opts in for advice, or for reading a record, by passing `judge_allowing_sample_peak` itself. The package never calls that function, and has no second opt-in, since a ban by name would refuse the one and miss the other.
 - Advice's figures are exact for all levels and tolerances, even where a moved reading would be beyond the range of levels.
 - Advice knows a destination only by its name. So if a sample peak only changes which of two destinations with one name is named, the advice isn't marked.
+- A record whose verdict is wrong for its spec and measurement isn't readable in any form. So a ticket that changes how files are judged has to say what becomes of the records from before.
 - In a record, a number in quotes is a value of the wrong type, even in its spec or measurement. `json.decode_strict` still accepts one in a spec or a measurement that's read alone.
 - A record's numbers are read by their exact value, so `2`, `2.00` and `2e0` all do for `2.0`. A name that appears twice in one object is refused.
 - A text of 1 GiB or more is refused as a record, which is the limit of Stet's JSON reader.

@@ -62,6 +62,8 @@ Console.print("{record.verdict}")
 
 The failures are in the verdict's order. Each has its name from the table above as its `item`, and then its values by name. Reading accepts the names in any order, with any spacing, and either peak may be left out. Advice isn't saved.
 
+A record's numbers are exact, so -19.800000000000001 is refused. Don't pass records through a system that prints -19.8 that way, as one that gives floats 17 digits does.
+
 Both functions can fail with a `RecordError`, which prints what's wrong:
 
 | Error | When |

@@ -203,6 +203,7 @@ test "a name or a value that's wrong is refused, and the error says where and wh
   (before, after, path, reason) = each(
     (`"true_peak":`, `"truePeak":`, "measurement.truePeak", "isn't allowed"),
     ("-19.8", "-19.85", "measurement.loudness", "must have at most 1 digit"),
+    ("-19.8", "-19.800000000000001", "measurement.loudness", "must have at most 1 digit"),
     ("too_loud", "loud", "verdict.failures[0].item", "must be wrong_gating, too_quiet,"),
     (`,"by":2.7`, "", "verdict.failures[0].by", "is needed"),
     (`"passes":false`, `"passes":"no"`, "verdict.passes", "must be true or false"),
