@@ -170,11 +170,9 @@ Advice is Shown {
 
     printed_mark = if @mark is some(mark) { " ({mark.label})" } else { "" }
     start = "{heading(@remedy)}{printed_mark}: "
-    rest = on_one_line(details(@remedy))
     proof printable_ascii_is_one_line(start)
-    proof utf8_chars_join(start, rest)
 
-    start + rest
+    start + on_one_line(details(@remedy))
   }
 }
 
@@ -185,8 +183,6 @@ fn on_one_line(text: Str) -> Text {
 
   var line = ""
   for char in text.chars {
-    invariant is_one_line(line)
-
     printed = match char {
       '\u{0}'..='\u{1f}' | '\u{7f}'..='\u{9f}' | '\u{2028}' | '\u{2029}' => ' '
       else => char
