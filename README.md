@@ -110,7 +110,7 @@ Where a measurement has both peaks, the higher one counts. `advice.mark` is none
 You can't build advice, edit it or read it from JSON.
 
 ## Levels
-Levels and tolerances are exact decimals with one place, and the package never rounds. If your meter gives floats, round a loudness to the nearest tenth. Round either peak to the nearest thousandth, which takes out a float's error, and then upward to a tenth. A tie goes away from zero. These fail for NaN, the infinities and a reading beyond any level, so you can put what they give straight into a measurement:
+Levels and tolerances are exact decimals with one place, and the package never rounds. If your meter gives floats, round a loudness to the nearest tenth. Round either peak to the nearest thousandth, which takes out a float's error, and then upward to a tenth. A tie goes away from zero. This recipe does that. NaN, the infinities and a reading beyond any level are errors, so you can put what it gives straight into a measurement:
 
 ```stet
 import audio/loudspec { Level, Lu }
@@ -137,7 +137,7 @@ fn peak_level(reading: F64) -> Level {
 
 A peak then passes exactly when the meter's reading, to the nearest thousandth, is at or under the ceiling. So **a peak that's over by no more than half a thousandth (0.0005 dB) can pass.** Under a ceiling of -1.0, -0.9999999999999997 and -0.9995 pass, and -0.9994 fails. A peak of -0.96 fails too, as it would at a destination that reads hundredths, though a meter may display it as on the ceiling.
 
-If a reading fails, reject the file. That includes the minus infinity of [a silent one](#advice). Leave a peak out only if the meter didn't take it, since the file can then pass on its other peak.
+If you get a `BadReading`, as you will for the minus infinity of [silence](#advice), reject the file. Leave a peak out only if the meter didn't take it, since a file can pass on its other peak.
 
 Specs and measurements can be kept as JSON. `json.decode_strict<Spec>(text)` reads this one, and refuses a missing field, a negative tolerance or a level such as -23.05:
 
@@ -169,7 +169,7 @@ A ban is a line of a `limits` block in your package.stet, and **it covers only t
     limits
       nobody may use audio/loudspec.judge_allowing_sample_peak
 
-A program can have only one block, so that has to be the project's only one. If you have one already, take its path off and add the line to it.
+A program can have only one block, so that has to be the project's only one. If you already have a single block, take its path off and add the line to it.
 
 If you need several blocks, **put the ban in every one, and give every program a block.** One that no block covers, such as tools/seed/main.stet under the blocks below, can still use the opt-in. A folder's block covers each program whose main file is inside that folder.
 
