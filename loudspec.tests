@@ -296,6 +296,11 @@ test "a peak that's null or left out is missing, and isn't zero" {
     == Measurement { loudness: -23.0, gating: :level_gated, true_peak: none, sample_peak: none }
 }
 
+test "a measurement that's read alone may have its numbers in quotes" {
+  text = `{"loudness":"-23.0","gating":"level_gated","true_peak":"-3.0"}`
+  expect "{judge(broadcast, json.decode_strict<Measurement>(text))}" == "PASS"
+}
+
 // A round trip can't notice two names that are swapped, such as those of the peaks.
 test "each reading in a meter's report is taken for what it is" {
   both = `{"loudness":-23.0,"gating":"level_gated","true_peak":0.4,"sample_peak":-2.0}`

@@ -18,6 +18,7 @@ awk '
 { cat recipe; printf '\nfn main() {}\n'; } > src/main.stet
 
 cat > src/main.tests <<'END'
+import json
 import audio/loudspec { Measurement, Spec }
 
 const station = Spec {
@@ -64,6 +65,23 @@ test "a loudness that rounds onto the edge of the tolerance passes" {
   loudness = loudness_level(-22.46)
   expect loudness == -22.5
   expect loudspec.judge(station, Measurement { ..on_target, loudness }).passes()
+}
+
+test "a loudness's tie goes away from zero, into the tolerance or out of it" {
+  (reading, level, line): (F64, Level, Str) = each(
+    (-22.45, -22.5, "PASS"),
+    (-24.04, -24.0, "PASS"),
+    (-24.05, -24.1, "FAIL: loudness 0.1 LU under the lower limit"),
+  )
+  loudness = loudness_level(reading)
+  expect loudness == level
+  expect "{loudspec.judge(station, Measurement { ..on_target, loudness })}" == line
+}
+
+test "a peak that rounds up to zero has no sign" {
+  expect peak_level(-0.05) == 0
+  expect json.encode(Measurement { ..on_target, true_peak: peak_level(-0.05) })
+    == `{"loudness":-23.0,"gating":"level_gated","true_peak":0.0}`
 }
 
 test "a loudness isn't rounded to a thousandth first" {

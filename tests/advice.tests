@@ -1,6 +1,6 @@
 import loudspec {
-  Advice, Destination, Level, Measurement, NamedFailure, Spec, advise, judge,
-  judge_allowing_sample_peak,
+  Advice, Destination, Level, Measurement, NamedFailure, Record, Spec, Verdict, advise, judge,
+  judge_allowing_sample_peak, read_record, write_record,
 }
 
 const station = Spec {
@@ -85,6 +85,11 @@ test "a master needs limiting if the least gain leaves a peak over" {
     == "LIMIT: after 0.0 dB, the peak is 0.1 dB over the ceiling for station"
 }
 
+test "a master can need limiting even after a cut" {
+  expect line_for(going_to(["station"], loudness: -20.0, true_peak: 4.0))
+    == "LIMIT: after -4.0 dB, the peak is 1.0 dB over the ceiling for station"
+}
+
 test "limiting names the peak that's furthest over, and the earliest of a tie" {
   advice = advice_for(going_to(["station", "cable"], loudness: -26.0, true_peak: -1.5))
   expect advice.remedy == :limit(gain: 2.0, over_by: 2.5, name: "cable")
@@ -125,6 +130,20 @@ test "tolerances that don't overlap need separate masters, and a tie names the e
     == "SEPARATE MASTERS: stream needs at least +5.0 dB, but relay allows at most -2.5 dB"
 }
 
+test "tolerances that only touch leave one gain, and a tenth apart they leave none" {
+  (target, line): (Level, Str) = each(
+    (-21.5, "GAIN: -2.5 dB (-2.5 to -2.5 dB passes)"),
+    (-21.4, "SEPARATE MASTERS: radio needs at least -2.4 dB, but station allows at most -2.5 dB"),
+  )
+  radio = Spec { ..station, target, tolerance_above: 1.0 }
+  measurement = Measurement { loudness: -20.0, gating: :level_gated, true_peak: -6.0 }
+  destinations = [
+    Destination { name: "station", spec: station, measurement },
+    Destination { name: "radio", spec: radio, measurement },
+  ]
+  expect line_for(destinations) == line
+}
+
 test "every failure that a gain can't mend is listed, gating first" {
   advice =
     strict(going_to(["station", "film"], loudness: -20.0, true_peak: none, sample_peak: -4.0))
@@ -160,6 +179,42 @@ test "the mark is the stand-in's, though another sample peak sets the range" {
     + going_to(["relay"], loudness: -23.0, true_peak: none, sample_peak: -9.0)
   expect "{opted_in(destinations)}"
     == "GAIN (sample peak judged in place of true peak): -0.5 dB (-1.0 to -0.5 dB passes)"
+}
+
+test "a stand-in marks advice that's about another destination's true peak" {
+  destinations = going_to(["station"], loudness: -26.0, true_peak: -1.5)
+    + going_to(["cable"], loudness: -26.0, true_peak: none, sample_peak: -9.0)
+  expect "{strict(destinations)}" == "MEASURE AGAIN: no true-peak reading for cable"
+  expect "{opted_in(destinations)}"
+    == "LIMIT (sample peak judged in place of true peak): "
+      + "after +2.0 dB, the peak is 1.5 dB over the ceiling for station"
+}
+
+fn opt_in_for_cable(spec: Spec, measurement: Measurement) -> Verdict {
+  if spec == cable {
+    judge_allowing_sample_peak(spec, measurement)
+  } else {
+    judge(spec, measurement)
+  }
+}
+
+test "a caller can opt in for one spec alone, for advice and for records alike" {
+  destinations = going_to(["station", "cable"], -23.0, true_peak: none, sample_peak: -3.0)
+  expect "{advise(destinations, judged_by: opt_in_for_cable) else never}"
+    == "MEASURE AGAIN (sample peak judged in place of true peak): no true-peak reading for station"
+
+  lines = destinations.map(destination => {
+    Destination { spec, measurement, .. } = destination
+    write_record(Record {
+      spec,
+      measurement,
+      verdict: judge_allowing_sample_peak(spec, measurement),
+    })
+  })
+
+  expect read_record(lines[0], judged_by: opt_in_for_cable) fails :needs_opt_in
+  expect "{read_record(lines[1], judged_by: opt_in_for_cable).verdict}"
+    == "PASS (sample peak judged in place of true peak)"
 }
 
 test "with neither peak, the opt-in changes nothing" {

@@ -1,6 +1,7 @@
 import json
 import loudspec {
-  Level, Measurement, Record, Spec, judge, judge_allowing_sample_peak, read_record, write_record,
+  Level, Measurement, Record, Spec, Verdict, judge, judge_allowing_sample_peak, read_record,
+  write_record,
 }
 
 const station = Spec {
@@ -15,6 +16,7 @@ const news = Measurement { loudness: -22.5, gating: :level_gated, true_peak: -1.
 const advert = Measurement { loudness: -19.8, gating: :level_gated, true_peak: 0.3 }
 const drama = Measurement { loudness: -26.0, gating: :dialogue_gated }
 const archive = Measurement { loudness: -23.0, gating: :level_gated, sample_peak: -3.0 }
+const old_tape = Measurement { loudness: -27.0, gating: :ungated, sample_peak: 0.0 }
 const swapped = Measurement { ..archive, true_peak: -3.0, sample_peak: 2.0 }
 
 fn strict(measurement: Measurement, profile: Spec = station) -> Record {
@@ -179,14 +181,27 @@ test "a number is read by its value, and a peak that's null is left out" {
   expect read_both_ways(edited(strict(drama), written, respelled)) == strict(drama)
 }
 
+test "a name or a word reads the same when it's spelled with an escape" {
+  written = write_record(opted_in(old_tape))
+  escaped = written.replace(`"measured"`, `"me\u0061sured"`).replace(`"ungated"`, `"ung\u0061ted"`)
+  expect escaped.count(`\u0061`) == 3
+
+  text = each(written, escaped)
+  expect "{read_record(text, judged_by: judge_allowing_sample_peak).verdict}"
+    == "FAIL (sample peak judged in place of true peak): "
+      + "measured ungated instead of level-gated; loudness 3.0 LU under the lower limit; "
+      + "sample peak 1.0 dB over the ceiling"
+  expect read_record(text) fails :needs_opt_in
+}
+
 fn edited(record: Record, before: Str, after: Str) -> Text {
   text = write_record(record)
   expect text.count(before) == 1
   text.replace(before, after)
 }
 
-fn refusal(text: Str) -> Text {
-  _ = read_record(text) catch error { return "{error}" }
+fn refusal(text: Str, judged_by: pure fn(Spec, Measurement) -> Verdict = judge) -> Text {
+  _ = read_record(text, judged_by) catch error { return "{error}" }
   panic("the record was accepted")
 }
 
@@ -240,6 +255,23 @@ test "a number in quotes is refused, wherever it is" {
   )
   expect refusal(edited(record, ":{number}", ":\"{number}\""))
     == "\"{place}.{name}\": must be a number, without quotes"
+}
+
+test "of several numbers in quotes, the spec's is named first, wherever it is in the text" {
+  text = reformatted(strict(advert)).replace("-19.8", `"-19.8"`).replace("-23.0", `"-23.0"`)
+  expect refusal(text) == `"spec.target": must be a number, without quotes`
+}
+
+test "a fault in a record is reported ahead of its need for the opt-in" {
+  wrong = edited(opted_in(old_tape), `"by":3.0`, `"by":3.1`)
+  expect read_record(wrong) fails :wrong_verdict
+  expect read_record(wrong, judged_by: judge_allowing_sample_peak) fails :wrong_verdict
+
+  quoted = edited(opted_in(old_tape), `"by":3.0`, each(`"by":"3.0"`, `"by":"\u0033.0"`))
+  message = `"verdict.failures[1].by": must be a number, without quotes`
+  expect read_record(quoted) fails :malformed(_)
+  expect read_record(quoted, judged_by: judge_allowing_sample_peak) fails :malformed(_)
+  expect refusal(quoted) == message and refusal(quoted, judge_allowing_sample_peak) == message
 }
 
 test "a verdict that was edited is refused, with or without the opt-in" {
