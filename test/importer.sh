@@ -1,31 +1,20 @@
 #!/bin/sh
 # Adds the package to a new program, and checks what that program can and can't do with it.
 set -e
+. test/support/scratch.sh
 
-package=$PWD
-program=$(mktemp -d)
-trap 'rm -rf "$program"' EXIT
-cd "$program"
-
-mkdir src
-cp "$package/package.stet" .
-printf 'limits src/main.stet\n  nobody may use other opt-outs\n' >> package.stet
+use_settings 'limits src/main.stet
+  nobody may use other opt-outs'
 
 # Writes a program that judges a file with no true peak by the function $1, and then does $2.
 # $3 is another import, if it needs one.
 write_main() {
   cat > src/main.stet <<END
-import audio/loudspec { Measurement, Spec }
+import audio/loudspec { Measurement }
+import /src/specs { station }
 $3
 
 fn main() {
-  station = Spec {
-    target: -23.0,
-    tolerance_below: 1.0,
-    tolerance_above: 0.5,
-    true_peak_ceiling: -1.0,
-    gating: :level_gated,
-  }
   archive = Measurement { loudness: -23.0, gating: :level_gated, sample_peak: -3.0 }
   var verdict = loudspec.$1(station, archive)
   $2
@@ -34,29 +23,14 @@ fn main() {
 END
 }
 
-expect_output() {
-  stet build
-  test "$(tmp/main)" = "$1"
-}
-
-expect_refusal() {
-  if stet build > build.log 2>&1; then
-    echo "built, but expected: $1"
-    exit 1
-  fi
-  grep -qF "$1" build.log || { cat build.log; exit 1; }
-}
-
 judge_peaks_that_disagree='
   verdict = loudspec.judge(station, Measurement { ..archive, true_peak: -3.0, sample_peak: 2.0 })
   Console.print("{verdict.used_sample_peak}")'
 peaks_disagree='true
 FAIL: sample peak 3.0 dB over the ceiling, which contradicts the true peak'
 
-write_main judge
-stet add "$package" audio/loudspec
-
 echo "A program that bans opt-outs can still judge strictly."
+write_main judge
 expect_output "FAIL: no true-peak reading"
 
 echo "The ban doesn't let it pass peaks that disagree."
@@ -65,7 +39,7 @@ expect_output "$peaks_disagree"
 
 echo "It can't use the opt-in."
 write_main judge_allowing_sample_peak
-expect_refusal "refuses audio/loudspec/loudspec.judge_allowing_sample_peak"
+expect_refusal "refuses audio/loudspec/loudspec\.judge_allowing_sample_peak"
 
 echo "It can't if it bans the opt-in by name either."
 sed 's|other opt-outs|audio/loudspec.judge_allowing_sample_peak|' package.stet > edited
@@ -136,7 +110,7 @@ check_ban_on_advice() {
 
 echo "Under either ban it can ask for advice, but no sample peak stands in."
 cp package.stet unbanned
-check_ban_on_advice "other opt-outs" "refuses audio/loudspec/loudspec.judge_allowing_sample_peak"
+check_ban_on_advice "other opt-outs" "refuses audio/loudspec/loudspec\.judge_allowing_sample_peak"
 check_ban_on_advice audio/loudspec.judge_allowing_sample_peak \
   "judge_allowing_sample_peak, which nobody may use"
 
@@ -199,7 +173,7 @@ check_ban_on_records() {
 }
 
 echo "Under either ban it can read a record, unless a sample peak stood in."
-check_ban_on_records "other opt-outs" "refuses audio/loudspec/loudspec.judge_allowing_sample_peak"
+check_ban_on_records "other opt-outs" "refuses audio/loudspec/loudspec\.judge_allowing_sample_peak"
 check_ban_on_records audio/loudspec.judge_allowing_sample_peak \
   "judge_allowing_sample_peak, which nobody may use"
 

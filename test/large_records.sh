@@ -1,25 +1,11 @@
 #!/bin/sh
 # A record's text comes from outside, so this has a built program read very long and deep ones.
 set -e
-
-package=$PWD
-program=$(mktemp -d)
-trap 'rm -rf "$program"' EXIT
-cd "$program"
-
-mkdir src
-cp "$package/package.stet" .
+. test/support/scratch.sh
 
 cat > src/main.stet <<'END'
-import audio/loudspec { Measurement, Record, Spec }
-
-const station = Spec {
-  target: -23.0,
-  tolerance_below: 1.0,
-  tolerance_above: 0.5,
-  true_peak_ceiling: -1.0,
-  gating: :level_gated,
-}
+import audio/loudspec { Measurement, Record }
+import /src/specs { station }
 
 fn outcome(text: Str) -> Text {
   record = loudspec.read_record(text) catch error { return "{error}" }
@@ -44,10 +30,7 @@ fn main() {
 }
 END
 
-stet add "$package" audio/loudspec
-stet build
-tmp/main > printed
-
+build_and_run
 diff -u - printed <<'END'
 FAIL: loudness 2.7 LU over the upper limit
 FAIL: loudness 2.7 LU over the upper limit

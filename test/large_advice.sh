@@ -2,25 +2,11 @@
 # There's no limit on destinations, so this asks a built program for advice on a million of them.
 # Nor is there one on a name, so it also prints one with millions of line breaks.
 set -e
-
-package=$PWD
-program=$(mktemp -d)
-trap 'rm -rf "$program"' EXIT
-cd "$program"
-
-mkdir src
-cp "$package/package.stet" .
+. test/support/scratch.sh
 
 cat > src/main.stet <<'END'
-import audio/loudspec { Destination, Measurement, Spec }
-
-const station = Spec {
-  target: -23.0,
-  tolerance_below: 1.0,
-  tolerance_above: 0.5,
-  true_peak_ceiling: -1.0,
-  gating: :level_gated,
-}
+import audio/loudspec { Destination, Measurement }
+import /src/specs { station }
 
 fn main() {
   measurement = Measurement { loudness: -26.0, gating: :level_gated, sample_peak: -6.0 }
@@ -41,10 +27,7 @@ fn main() {
 }
 END
 
-stet add "$package" audio/loudspec
-stet build
-tmp/main > printed
-
+build_and_run
 diff -u - printed <<'END'
 1000000
 LIMIT (sample peak judged in place of true peak): after +2.0 dB, the peak is 1.5 dB over the ceiling for 999999
