@@ -1,10 +1,14 @@
 #!/bin/sh
-# Adds the package to a new program, and checks what that program can and can't do with it.
+# Adds the package to a new program, and checks what that program can and can't do with it, under
+# each form of the ban and then with none.
 set -e
 . test/support/scratch.sh
 
-use_settings 'limits src/main.stet
-  nobody may use other opt-outs'
+# Gives the program a `limits` block whose only line is $1.
+use_limit() {
+  use_settings "limits src/main.stet
+  $1"
+}
 
 # Writes a program that judges a file with no true peak by the function $1, and then does $2.
 # $3 is another import, if it needs one.
@@ -23,37 +27,90 @@ fn main() {
 END
 }
 
-judge_peaks_that_disagree='
+# Writes a program that asks for advice on the same file, with the further arguments $1, and then
+# does $2. $3 is another import, if it needs one.
+write_advice_main() {
+  write_main judge "
+  destination = loudspec.Destination { name: \"station\", spec: station, measurement: archive }
+  var advice = loudspec.advise([destination]$1) else return
+  $2
+  Console.print(\"{advice}\")" "$3"
+}
+
+expect_advice() {
+  expect_output "$1
+FAIL: no true-peak reading"
+}
+
+# Writes a program that reads a record of the same file whose verdict is $1, with the further
+# arguments $2.
+write_record_main() {
+  record='{"spec":{"target":-23.0,"tolerance_below":1.0,"tolerance_above":0.5,'
+  record=$record'"true_peak_ceiling":-1.0,"gating":"level_gated"},'
+  record=$record'"measurement":{"loudness":-23.0,"gating":"level_gated","sample_peak":-3.0},'
+  record=$record'"verdict":'$1'}'
+  write_main judge "
+  record = loudspec.read_record(\`$record\`$2) catch error {
+    Console.print(\"{error}\")
+    return
+  }
+  verdict = record.verdict"
+}
+
+# These are further arguments for `advise` and `read_record`.
+opt_in=", judged_by: loudspec.judge_allowing_sample_peak"
+pass_off_the_sample_peak=', judged_by: (spec, measured) =>
+    loudspec.judge(spec, Measurement { ..measured, true_peak: measured.sample_peak })'
+
+# These are verdicts for a record.
+failed='{"passes":false,"used_sample_peak":false,"failures":[{"item":"no_true_peak"}]}'
+stood_in='{"passes":true,"used_sample_peak":true,"failures":[]}'
+unmarked='{"passes":true,"used_sample_peak":false,"failures":[]}'
+
+# Checks that a ban on $1 allows all but the opt-in, which it refuses in the words $2.
+check_ban() {
+  use_limit "nobody may use $1"
+
+  echo "Under a ban on $1, it can judge strictly, and peaks that disagree still fail."
+  write_main judge
+  expect_output "FAIL: no true-peak reading"
+  write_main judge '
   verdict = loudspec.judge(station, Measurement { ..archive, true_peak: -3.0, sample_peak: 2.0 })
   Console.print("{verdict.used_sample_peak}")'
-peaks_disagree='true
-FAIL: sample peak 3.0 dB over the ceiling, which contradicts the true peak'
+  expect_output "true
+FAIL: sample peak 3.0 dB over the ceiling, which contradicts the true peak"
 
-echo "A program that bans opt-outs can still judge strictly."
-write_main judge
-expect_output "FAIL: no true-peak reading"
+  echo "It can ask for advice and read a record, but no sample peak stands in."
+  for arguments in "" "$pass_off_the_sample_peak"; do
+    write_advice_main "$arguments"
+    expect_advice "MEASURE AGAIN: no true-peak reading for station"
+    write_record_main "$failed" "$arguments"
+    expect_output "FAIL: no true-peak reading"
+    write_record_main "$stood_in" "$arguments"
+    expect_output "a sample peak was judged in place of the true peak, so reading this needs the opt-in"
+  done
 
-echo "The ban doesn't let it pass peaks that disagree."
-write_main judge "$judge_peaks_that_disagree"
-expect_output "$peaks_disagree"
+  echo "It can't opt in for a verdict, for advice or for a record."
+  write_main judge_allowing_sample_peak
+  expect_refusal "$2"
+  write_advice_main "$opt_in"
+  expect_refusal "$2"
+  write_record_main "$stood_in" "$opt_in"
+  expect_refusal "$2"
+}
 
-echo "It can't use the opt-in."
+check_ban "other opt-outs" 'refuses audio/loudspec/loudspec\.judge_allowing_sample_peak'
+check_ban audio/loudspec.judge_allowing_sample_peak "judge_allowing_sample_peak, which nobody may use"
+
+# There's no ban from here on.
+use_limit "may run nothing"
+
+echo "With no ban it can opt in, and the verdict, the advice and the record are marked."
 write_main judge_allowing_sample_peak
-expect_refusal "refuses audio/loudspec/loudspec\.judge_allowing_sample_peak"
-
-echo "It can't if it bans the opt-in by name either."
-sed 's|other opt-outs|audio/loudspec.judge_allowing_sample_peak|' package.stet > edited
-mv edited package.stet
-expect_refusal "judge_allowing_sample_peak, which nobody may use"
-
-echo "Nor does that ban let it pass peaks that disagree."
-write_main judge "$judge_peaks_that_disagree"
-expect_output "$peaks_disagree"
-
-echo "With no ban it can, and the verdict is marked."
-sed 's|nobody may use .*|may run nothing|' package.stet > edited
-mv edited package.stet
-write_main judge_allowing_sample_peak
+expect_output "PASS (sample peak judged in place of true peak)"
+write_advice_main "$opt_in"
+expect_advice "NO CHANGE (sample peak judged in place of true peak): -1.0 to +0.5 dB passes"
+write_record_main "$stood_in" "$opt_in"
 expect_output "PASS (sample peak judged in place of true peak)"
 
 echo "It can't take the mark or a failure off a verdict."
@@ -77,47 +134,6 @@ expect_refusal "unmet-trait"
 write_main judge "verdict = json.decode<loudspec.Record>($forged).verdict" "import json"
 expect_refusal "unmet-trait"
 
-# Writes a program that asks for advice on the same file, with the further arguments $1, and then
-# does $2. $3 is another import, if it needs one.
-write_advice_main() {
-  write_main judge "
-  destination = loudspec.Destination { name: \"station\", spec: station, measurement: archive }
-  var advice = loudspec.advise([destination]$1) else return
-  $2
-  Console.print(\"{advice}\")" "$3"
-}
-
-expect_advice() {
-  expect_output "$1
-FAIL: no true-peak reading"
-}
-
-opt_in=", judged_by: loudspec.judge_allowing_sample_peak"
-pass_off_the_sample_peak=', judged_by: (spec, measured) =>
-    loudspec.judge(spec, Measurement { ..measured, true_peak: measured.sample_peak })'
-
-# Checks that the ban $1 allows advice, and refuses the opt-in in the words $2.
-check_ban_on_advice() {
-  sed "s|may run nothing|nobody may use $1|" unbanned > package.stet
-  write_advice_main
-  expect_advice "MEASURE AGAIN: no true-peak reading for station"
-  write_advice_main "$pass_off_the_sample_peak"
-  expect_advice "MEASURE AGAIN: no true-peak reading for station"
-  write_advice_main "$opt_in"
-  expect_refusal "$2"
-  cp unbanned package.stet
-}
-
-echo "Under either ban it can ask for advice, but no sample peak stands in."
-cp package.stet unbanned
-check_ban_on_advice "other opt-outs" "refuses audio/loudspec/loudspec\.judge_allowing_sample_peak"
-check_ban_on_advice audio/loudspec.judge_allowing_sample_peak \
-  "judge_allowing_sample_peak, which nobody may use"
-
-echo "With no ban it can opt in, and the advice is marked."
-write_advice_main "$opt_in"
-expect_advice "NO CHANGE (sample peak judged in place of true peak): -1.0 to +0.5 dB passes"
-
 echo "It can't lose the mark by passing a function whose answer changes."
 write_advice_main "" "var calls = 0
   _ = loudspec.advise([destination], (spec, measured) => {
@@ -137,49 +153,6 @@ write_advice_main "" "advice = loudspec.Advice { ..advice, remedy: :no_change(0,
 expect_refusal "private-field"
 write_advice_main "" 'advice = json.decode<loudspec.Advice>(`{}`)' "import json"
 expect_refusal "unmet-trait"
-
-# Writes a program that reads a record of the same file whose verdict is $1, with the further
-# arguments $2.
-write_record_main() {
-  record='{"spec":{"target":-23.0,"tolerance_below":1.0,"tolerance_above":0.5,'
-  record=$record'"true_peak_ceiling":-1.0,"gating":"level_gated"},'
-  record=$record'"measurement":{"loudness":-23.0,"gating":"level_gated","sample_peak":-3.0},'
-  record=$record'"verdict":'$1'}'
-  write_main judge "
-  record = loudspec.read_record(\`$record\`$2) catch error {
-    Console.print(\"{error}\")
-    return
-  }
-  verdict = record.verdict"
-}
-
-failed='{"passes":false,"used_sample_peak":false,"failures":[{"item":"no_true_peak"}]}'
-stood_in='{"passes":true,"used_sample_peak":true,"failures":[]}'
-unmarked='{"passes":true,"used_sample_peak":false,"failures":[]}'
-needs_opt_in="a sample peak was judged in place of the true peak, so reading this needs the opt-in"
-
-# Checks that the ban $1 allows records, and refuses the opt-in in the words $2.
-check_ban_on_records() {
-  sed "s|may run nothing|nobody may use $1|" unbanned > package.stet
-  write_record_main "$failed"
-  expect_output "FAIL: no true-peak reading"
-  write_record_main "$stood_in"
-  expect_output "$needs_opt_in"
-  write_record_main "$stood_in" "$pass_off_the_sample_peak"
-  expect_output "$needs_opt_in"
-  write_record_main "$stood_in" "$opt_in"
-  expect_refusal "$2"
-  cp unbanned package.stet
-}
-
-echo "Under either ban it can read a record, unless a sample peak stood in."
-check_ban_on_records "other opt-outs" "refuses audio/loudspec/loudspec\.judge_allowing_sample_peak"
-check_ban_on_records audio/loudspec.judge_allowing_sample_peak \
-  "judge_allowing_sample_peak, which nobody may use"
-
-echo "With no ban it can opt in to read that one, and the verdict is marked."
-write_record_main "$stood_in" "$opt_in"
-expect_output "PASS (sample peak judged in place of true peak)"
 
 echo "It can't lose the mark by editing the record."
 write_record_main "$unmarked" "$opt_in"
