@@ -41,8 +41,6 @@ Advice is Equal
 // `judged_by`, which decides nothing else.
 pub fn advise(
   destinations: [Destination],
-  // An importer's ban names that function, so the importer has to be the one to name it here. The
-  // ban would miss a second opt-in, and would refuse the whole package if this module called it.
   judged_by: pure fn(Spec, Measurement) -> Verdict = judge,
 ) -> Advice? {
   claim if result is some(advice) {
@@ -61,21 +59,14 @@ pub fn advise(
   remedy = try remedy_for(counted)
 
   // Without a stand-in there would be one more failure, so the remedy would always differ.
-  if destinations.any(destination => stands_in(destination, judged_by)) {
+  if destinations.any(
+    destination => stands_in(destination.spec, destination.measurement, judged_by)
+  ) {
     return Advice { remedy, mark: :stood_in }
   }
 
   plain_remedy = remedy_for(destinations.map(without_sample_peak))
   Advice { remedy, mark: if plain_remedy == remedy { none } else { :above_true_peak } }
-}
-
-// Only the opt-in gives a verdict with a stand-in, so no function of an importer's own can get
-// around a ban.
-fn stands_in(destination: Destination, judged_by: pure fn(Spec, Measurement) -> Verdict) -> Bool {
-  measurement = destination.measurement
-  measurement.true_peak is none
-    and measurement.sample_peak is not none
-    and judged_by(destination.spec, measurement).has_stand_in()
 }
 
 // Puts the peak that counts in the true peak's place.
@@ -86,7 +77,7 @@ fn with_counted_peak(
   measurement = destination.measurement
   counted = match (measurement.true_peak, measurement.sample_peak) {
     (some(true_peak), some(sample_peak)) => max(true_peak, sample_peak)
-    _ if stands_in(destination, judged_by) => measurement.sample_peak
+    _ if stands_in(destination.spec, measurement, judged_by) => measurement.sample_peak
     else => measurement.true_peak
   }
 

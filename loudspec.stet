@@ -7,7 +7,7 @@ must not panic
 
 import json { Json }
 
-part advice, record
+part stand_in, advice, record
 
 // A number of loudness units (or decibels), in whole tenths. It's exact, so a reading that's on the
 // edge of a tolerance is never pushed off it by rounding.
@@ -83,6 +83,9 @@ pub type Verdict {
 
 Verdict is Equal
 
+// A verdict is marked in the same words as advice.
+const stand_in_mark = " ({Mark.stood_in.label})"
+
 Verdict is Shown {
   fn text(self) -> Text {
     // People act on the printed line, so it has to say all that the verdict does.
@@ -93,7 +96,7 @@ Verdict is Shown {
 
     // If the peaks disagree, nothing stood in, and that failure's own words are the mark.
     stood_in = @has_stand_in()
-    mark = if stood_in { " (sample peak judged in place of true peak)" } else { "" }
+    mark = if stood_in { stand_in_mark } else { "" }
     if @passes() { return "PASS{mark}" }
     line = "FAIL{mark}: {@failures.map(failure => failure.text()).join("; ")}"
     prove if not stood_in { line[4] == ':' }  // So no failure's text can be taken for the mark.
@@ -106,11 +109,6 @@ pub fn Verdict.passes(self) -> Bool {
   claim result == (@failures.size == 0)
 
   @failures.is_empty()
-}
-
-// Whether a sample peak was judged in place of a missing true peak.
-fn Verdict.has_stand_in(self) -> Bool {
-  @used_sample_peak and not @failures.any(failure => failure is :peaks_disagree(_))
 }
 
 // Judges every item of a measurement, and lists those that fail. A measurement with no true peak
@@ -134,16 +132,6 @@ pub restricted fn judge_allowing_sample_peak(spec: Spec, measurement: Measuremen
   claim lists_every_failure(result, spec, measurement)
 
   opted_in_verdict(spec, measurement)
-}
-
-// Records are checked against this, since a ban would refuse the whole package if it called the
-// opt-in. An importer mustn't be given the result unless it has opted in.
-fn opted_in_verdict(spec: Spec, measurement: Measurement) -> Verdict {
-  if measurement.true_peak is none and measurement.sample_peak is some(peak) {
-    return verdict_for(spec, measurement, sample_peak_failure(spec, peak), used_sample_peak: true)
-  }
-
-  judge(spec, measurement)
 }
 
 // This has to stay private, or an importer could get around a ban on the opt-in.

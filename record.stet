@@ -25,10 +25,7 @@ RecordError is Shown {
 // measurement, since that record couldn't be read back.
 pub fn write_record(record: Record) -> Text fails RecordError {
   Record { spec, measurement, verdict } = record
-  if verdict != judge(spec, measurement) and verdict != opted_in_verdict(spec, measurement) {
-    fail :wrong_verdict
-  }
-
+  _ = judge_again(spec, measurement, judged => judged == verdict)
   json.encode(SavedRecord { spec, measurement, verdict: saved_verdict(verdict) })
 }
 
@@ -43,13 +40,25 @@ pub fn read_record(text: [u8], judged_by: pure fn(Spec, Measurement) -> Verdict 
   spec = saved.spec
   measurement = saved.measurement
 
+  verdict = judge_again(spec, measurement, judged => saved_verdict(judged) == saved.verdict)
+  if verdict.has_stand_in() and not stands_in(spec, measurement, judged_by) { fail :needs_opt_in }
+  Record { spec, measurement, verdict }
+}
+
+// A record's verdict has to be what one way of judging or the other gives. This returns that
+// verdict, which `is_recorded` picks out.
+fn judge_again(
+  spec: Spec,
+  measurement: Measurement,
+  is_recorded: pure fn(Verdict) -> Bool,
+) -> Verdict fails RecordError {
   strict = judge(spec, measurement)
-  if saved_verdict(strict) == saved.verdict { return Record { spec, measurement, verdict: strict } }
+  if is_recorded(strict) { return strict }
 
   opted_in = opted_in_verdict(spec, measurement)
-  if saved_verdict(opted_in) != saved.verdict { fail :wrong_verdict }
-  if not judged_by(spec, measurement).has_stand_in() { fail :needs_opt_in }
-  Record { spec, measurement, verdict: opted_in }
+  if is_recorded(opted_in) { return opted_in }
+
+  fail :wrong_verdict
 }
 
 fn decode_record(text: [u8]) -> SavedRecord {
