@@ -46,56 +46,60 @@ pub fn advise(
   claim if result is some(advice) {
     every gain: Lu {
       offers(advice.remedy, gain) == every destination in destinations {
-        passes_on_true_peak(gain, with_counted_peak(destination, judged_by))
+        passes_with_gain(gain, count_either_peak(destination, judged_by))
       }
     }
   }
 
   claim if result is some(advice) {
-    (advice.mark is none) == (remedy_for(destinations.map(without_sample_peak)) == advice.remedy)
+    (advice.mark is none) == (remedy_for(destinations.map(count_true_peak)) == advice.remedy)
   }
 
-  counted = destinations.map(destination => with_counted_peak(destination, judged_by))
+  counted = destinations.map(destination => count_either_peak(destination, judged_by))
   remedy = try remedy_for(counted)
 
   // Without a stand-in there would be one more failure, so the remedy would always differ.
-  if destinations.any(
-    destination => stands_in(destination.spec, destination.measurement, judged_by)
-  ) {
-    return Advice { remedy, mark: :stood_in }
-  }
+  stood_in =
+    destinations.any(destination => stands_in(destination.spec, destination.measurement, judged_by))
+  if stood_in { return Advice { remedy, mark: :stood_in } }
 
-  plain_remedy = remedy_for(destinations.map(without_sample_peak))
+  plain_remedy = remedy_for(destinations.map(count_true_peak))
   Advice { remedy, mark: if plain_remedy == remedy { none } else { :above_true_peak } }
 }
 
-// Puts the peak that counts in the true peak's place.
-fn with_counted_peak(
+// A destination as advice sees it. Of its measurement's two peaks, this has only the one that
+// counts, or none if neither does.
+data Counted { name: Text, spec: Spec, loudness: Level, gating: Gating, peak: Level? }
+
+// Counts the higher peak if there are two, and a lone sample peak only if it stands in.
+fn count_either_peak(
   destination: Destination,
   judged_by: pure fn(Spec, Measurement) -> Verdict,
-) -> Destination {
-  measurement = destination.measurement
-  counted = match (measurement.true_peak, measurement.sample_peak) {
+) -> Counted {
+  Destination { name, spec, measurement } = destination
+  peak = match (measurement.true_peak, measurement.sample_peak) {
     (some(true_peak), some(sample_peak)) => max(true_peak, sample_peak)
-    _ if stands_in(destination.spec, measurement, judged_by) => measurement.sample_peak
+    _ if stands_in(spec, measurement, judged_by) => measurement.sample_peak
     else => measurement.true_peak
   }
 
-  Destination { ..destination, measurement: Measurement { ..measurement, true_peak: counted } }
+  Counted { name, spec, loudness: measurement.loudness, gating: measurement.gating, peak }
 }
 
-fn without_sample_peak(destination: Destination) -> Destination {
-  measurement = Measurement { ..destination.measurement, sample_peak: none }
-  Destination { ..destination, measurement }
+// Leaves the sample peak out, to show whether advice relied on it.
+fn count_true_peak(destination: Destination) -> Counted {
+  Destination { name, spec, measurement } = destination
+  Measurement { loudness, gating, true_peak, .. } = measurement
+  Counted { name, spec, loudness, gating, peak: true_peak }
 }
 
-// Goes by true peaks alone. Where destinations tie, `min_by` and `max_by` give the earliest.
-fn remedy_for(destinations: [Destination]) -> Remedy? {
+// Where destinations tie, `min_by` and `max_by` give the earliest.
+fn remedy_for(destinations: [Counted]) -> Remedy? {
   claim if result is some(remedy) { failures_listed(remedy) == destinations.sum(failures_due) }
   claim if result is some(remedy) {
     every gain: Lu {
       offers(remedy, gain)
-        == every destination in destinations { passes_on_true_peak(gain, destination) }
+        == every destination in destinations { passes_with_gain(gain, destination) }
     }
   }
 
@@ -124,34 +128,29 @@ fn remedy_for(destinations: [Destination]) -> Remedy? {
   :gain(aim.clamp(lowest, highest), lowest, highest)
 }
 
-fn unmendable_failures(destination: Destination) -> List<NamedFailure> {
-  Destination { name, spec, measurement } = destination
+fn unmendable_failures(destination: Counted) -> List<NamedFailure> {
+  Counted { name, spec, gating, peak, .. } = destination
   var failures = List<NamedFailure>()
-  if gating_failure(spec, measurement.gating) is some(failure) {
-    failures.push(NamedFailure { name, failure })
-  }
-
-  if measurement.true_peak is none { failures.push(NamedFailure { name, failure: :no_true_peak }) }
+  if gating_failure(spec, gating) is some(failure) { failures.push(NamedFailure { name, failure }) }
+  if peak is none { failures.push(NamedFailure { name, failure: :no_true_peak }) }
   failures
 }
 
-fn gain_to_target(destination: Destination) -> Lu {
-  destination.spec.target - destination.measurement.loudness
-}
+fn gain_to_target(destination: Counted) -> Lu { destination.spec.target - destination.loudness }
 
-fn least_gain(destination: Destination) -> Lu {
+fn least_gain(destination: Counted) -> Lu {
   gain_to_target(destination) - destination.spec.tolerance_below
 }
 
-fn most_gain(destination: Destination) -> Lu {
+fn most_gain(destination: Counted) -> Lu {
   gain_to_target(destination) + destination.spec.tolerance_above
 }
 
-// The gain that puts the true peak on the ceiling.
-fn headroom(destination: Destination) -> Lu {
-  require destination.measurement.true_peak is not none
+// The gain that puts the peak on the ceiling.
+fn headroom(destination: Counted) -> Lu {
+  require destination.peak is not none
 
-  peak = destination.measurement.true_peak else never
+  peak = destination.peak else never
   destination.spec.true_peak_ceiling - peak
 }
 
@@ -216,13 +215,12 @@ fn signed(gain: Lu) -> Text {
 
 // The claims above hold the code to these definitions, so they mustn't share anything with it.
 
-spec fn passes_on_true_peak(gain: Lu, destination: Destination) -> Bool {
+spec fn passes_with_gain(gain: Lu, destination: Counted) -> Bool {
   spec = destination.spec
-  measured = destination.measurement
-  measured.gating == spec.gating
-    and spec.target - spec.tolerance_below <= measured.loudness + gain
-    and measured.loudness + gain <= spec.target + spec.tolerance_above
-    and measured.true_peak is some(peak)
+  destination.gating == spec.gating
+    and spec.target - spec.tolerance_below <= destination.loudness + gain
+    and destination.loudness + gain <= spec.target + spec.tolerance_above
+    and destination.peak is some(peak)
     and peak + gain <= spec.true_peak_ceiling
 }
 
@@ -251,8 +249,7 @@ spec fn failures_listed(remedy: Remedy) -> Int {
   if remedy is :measure_again(failures) { failures.size } else { 0 }
 }
 
-spec fn failures_due(destination: Destination) -> Int {
-  measured = destination.measurement
-  (if measured.gating == destination.spec.gating { 0 } else { 1 })
-    + (if measured.true_peak is none { 1 } else { 0 })
+spec fn failures_due(destination: Counted) -> Int {
+  (if destination.gating == destination.spec.gating { 0 } else { 1 })
+    + (if destination.peak is none { 1 } else { 0 })
 }
