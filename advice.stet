@@ -95,6 +95,7 @@ fn count_true_peak(destination: Destination) -> Counted {
 
 // Where destinations tie, `min_by` and `max_by` give the earliest.
 fn remedy_for(destinations: [Counted]) -> Remedy? {
+  // `advise` needs this to prove its mark.
   claim if result is some(remedy) { failures_listed(remedy) == destinations.sum(failures_due) }
   claim if result is some(remedy) {
     every gain: Lu {
@@ -152,104 +153,4 @@ fn headroom(destination: Counted) -> Lu {
 
   peak = destination.peak else never
   destination.spec.true_peak_ceiling - peak
-}
-
-Advice is Shown {
-  fn text(self) -> Text {
-    claim is_one_line(result)
-
-    printed_mark = if @mark is some(mark) { " ({mark.label})" } else { "" }
-    start = "{heading(@remedy)}{printed_mark}: "
-    proof printable_ascii_is_one_line(start)
-
-    start + on_one_line(details(@remedy))
-  }
-}
-
-// Names may hold anything, and a line break in one would start a line that could pass for advice.
-// `is_unsafe_to_print` won't do here, since a name's direction marks have to print as given.
-fn on_one_line(text: Str) -> Text {
-  claim is_one_line(result)
-
-  var line = ""
-  for char in text.chars {
-    printed = match char {
-      '\u{0}'..='\u{1f}' | '\u{7f}'..='\u{9f}' | '\u{2028}' | '\u{2029}' => ' '
-      else => char
-    }
-
-    proof utf8_push(line, Int(printed))
-    line.push_char(printed)
-  }
-
-  line
-}
-
-fn heading(remedy: Remedy) -> Str {
-  match remedy {
-    :measure_again(_) => "MEASURE AGAIN"
-    :separate_masters(_, _, _, _) => "SEPARATE MASTERS"
-    :limit(_, _, _) => "LIMIT"
-    :no_change(_, _) => "NO CHANGE"
-    :gain(_, _, _) => "GAIN"
-  }
-}
-
-fn details(remedy: Remedy) -> Text {
-  match remedy {
-    :measure_again(failures) => failures.map(named => "{named.failure} for {named.name}").join("; ")
-    :separate_masters(needs_most, at_least, allows_least, at_most) =>
-      "{needs_most} needs at least {signed(at_least)} dB, "
-        + "but {allows_least} allows at most {signed(at_most)} dB"
-    :limit(gain, over_by, name) =>
-      "after {signed(gain)} dB, the peak is {over_by} dB over the ceiling for {name}"
-    :no_change(lowest, highest) => "{signed(lowest)} to {signed(highest)} dB passes"
-    :gain(gain, lowest, highest) =>
-      "{signed(gain)} dB ({signed(lowest)} to {signed(highest)} dB passes)"
-  }
-}
-
-fn signed(gain: Lu) -> Text {
-  if gain > 0 { "+{gain}" } else { "{gain}" }
-}
-
-// The claims above hold the code to these definitions, so they mustn't share anything with it.
-
-spec fn passes_with_gain(gain: Lu, destination: Counted) -> Bool {
-  spec = destination.spec
-  destination.gating == spec.gating
-    and spec.target - spec.tolerance_below <= destination.loudness + gain
-    and destination.loudness + gain <= spec.target + spec.tolerance_above
-    and destination.peak is some(peak)
-    and peak + gain <= spec.true_peak_ceiling
-}
-
-spec fn offers(remedy: Remedy, gain: Lu) -> Bool {
-  match remedy {
-    :no_change(lowest, highest) | :gain(_, lowest, highest) => lowest <= gain <= highest
-    :measure_again(_) | :separate_masters(_, _, _, _) | :limit(_, _, _) => false
-  }
-}
-
-spec fn is_one_line(text: [u8]) -> Bool {
-  every code in utf8_chars(text) {
-    not (code <= 0x1f or 0x7f <= code <= 0x9f or code == 0x2028 or code == 0x2029)
-  }
-}
-
-proof fn printable_ascii_is_one_line(text: [u8]) {
-  require every byte in text { ' ' <= byte <= '~' }
-
-  claim is_one_line(text)
-
-  if text.size > 0 { printable_ascii_is_one_line(text[1..]) }
-}
-
-spec fn failures_listed(remedy: Remedy) -> Int {
-  if remedy is :measure_again(failures) { failures.size } else { 0 }
-}
-
-spec fn failures_due(destination: Counted) -> Int {
-  (if destination.gating == destination.spec.gating { 0 } else { 1 })
-    + (if destination.peak is none { 1 } else { 0 })
 }

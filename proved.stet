@@ -201,7 +201,7 @@ pub proof fn a_gain_passes_exactly_when_the_moved_measurement_does(
     == passes_after(gain, destination, opts_in: true)
 }
 
-// This is public so that the claims in advice.stet are proved with the opt-in too.
+// This is public so that the claims of `advise` are proved with the opt-in too.
 pub fn advice_for(destinations: [Destination], opts_in: Bool) -> Advice? {
   if opts_in {
     advise(destinations, judged_by: judge_allowing_sample_peak)

@@ -37,8 +37,10 @@ pub data NamedFailure { name: Text, failure: Failure }
 pub type Remedy =
 pub table Mark    | label: Str {
 pub type Advice {
-Advice is Shown
 pub fn advise(destinations: [Destination], judged_by: pure fn(Spec, Measurement) -> Verdict = judge) -> Advice?
+
+advice_text.stet (part of loudspec)
+Advice is Shown
 
 record.stet (part of loudspec)
 pub data Record { spec: Spec, measurement: Measurement, verdict: Verdict }
