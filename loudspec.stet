@@ -7,7 +7,7 @@ must not panic
 
 import json { Json }
 
-part stand_in, advice, advice_text, advice_proof, record
+part stand_in, advice, advice_text, advice_proof, record, record_json
 
 // A number of loudness units (or decibels), in whole tenths. It's exact, so a reading that's on the
 // edge of a tolerance is never pushed off it by rounding.

@@ -60,67 +60,3 @@ fn judge_again(
 
   fail :wrong_verdict
 }
-
-fn decode_record(text: [u8]) -> SavedRecord {
-  saved = json.decode_strict<SavedRecord>(text)
-
-  // That takes a number in quotes too, which in a record is a value of the wrong type. Text that's
-  // just as it was written has none, so it needn't be parsed again.
-  if text == json.encode(saved).bytes { return saved }
-  record = json.parse(text)
-  refuse_quoted_numbers(record.at("spec"))
-  refuse_quoted_numbers(record.at("measurement"))
-  for failure in record.at("verdict").at("failures").items() { refuse_quoted_numbers(failure) }
-  saved
-}
-
-fn refuse_quoted_numbers(object: json.Node) {
-  for member in object.entries() {
-    is_word = member.name is "gating" | "item" | "required" | "measured"
-    if not is_word and member.value.value() is :text(_) {
-      fail member.value.error("must be a number, without quotes")
-    }
-  }
-}
-
-// These are a record's JSON, with its names in order. Verdict has no format of its own, since that
-// would let anyone read a pass from text.
-
-data SavedRecord is Json { spec: Spec, measurement: Measurement, verdict: SavedVerdict }
-
-data SavedVerdict { passes: Bool, used_sample_peak: Bool, failures: List<SavedFailure> }
-
-type SavedFailure =
-  | wrong_gating(SavedModes)
-  | too_quiet(SavedAmount)
-  | too_loud(SavedAmount)
-  | true_peak_over(SavedAmount)
-  | sample_peak_over(SavedAmount)
-  | peaks_disagree(SavedAmount)
-  | no_true_peak
-
-SavedFailure is Json { tag = :member("item") }
-
-data SavedModes { required: Gating, measured: Gating }
-
-data SavedAmount { by: Lu }
-
-fn saved_verdict(verdict: Verdict) -> SavedVerdict {
-  SavedVerdict {
-    passes: verdict.passes(),
-    used_sample_peak: verdict.used_sample_peak,
-    failures: verdict.failures.map(saved_failure),
-  }
-}
-
-fn saved_failure(failure: Failure) -> SavedFailure {
-  match failure {
-    :wrong_gating(required, measured) => :wrong_gating(SavedModes { required, measured })
-    :too_quiet(by) => :too_quiet(SavedAmount { by })
-    :too_loud(by) => :too_loud(SavedAmount { by })
-    :true_peak_over(by) => :true_peak_over(SavedAmount { by })
-    :sample_peak_over(by) => :sample_peak_over(SavedAmount { by })
-    :peaks_disagree(by) => :peaks_disagree(SavedAmount { by })
-    :no_true_peak => :no_true_peak
-  }
-}

@@ -257,6 +257,27 @@ test "a number in quotes is refused, wherever it is" {
     == "\"{place}.{name}\": must be a number, without quotes"
 }
 
+// This finds the numbers in the text, so it also tries a field that's added to a record later.
+test "any record is refused if any one of its numbers is in quotes" (
+  profile: Spec,
+  measurement: Measurement,
+) {
+  lines = reformatted(opted_in(measurement, profile)).lines().map(line => "{line}")
+  var tried = 0
+  for index, line in lines {
+    number = line.words().last() else continue
+    if number[0] is not '-' | '0'..='9' { continue }
+
+    var quoted = copy lines
+    digits = number.trim_suffix(",")
+    quoted[index] = line.replace(" {digits}", " \"{digits}\"")
+    expect refusal(quoted.join("\n")).ends_with("must be a number, without quotes")
+    tried += 1
+  }
+
+  expect tried >= 5  // Every record has a spec's four numbers, and a loudness.
+}
+
 test "of several numbers in quotes, the spec's is named first, wherever it is in the text" {
   text = reformatted(strict(advert)).replace("-19.8", `"-19.8"`).replace("-23.0", `"-23.0"`)
   expect refusal(text) == `"spec.target": must be a number, without quotes`
