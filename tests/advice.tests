@@ -2,14 +2,7 @@ import loudspec {
   Advice, Destination, Level, Measurement, NamedFailure, Record, Spec, Verdict, advise, judge,
   judge_allowing_sample_peak, read_record, write_record,
 }
-
-const station = Spec {
-  target: -23.0,
-  tolerance_below: 1.0,
-  tolerance_above: 0.5,
-  true_peak_ceiling: -1.0,
-  gating: :level_gated,
-}
+import ./fixtures { bottom, station, top }
 
 const cable = Spec {
   target: -24.0,
@@ -41,30 +34,37 @@ fn going_to(
   names.map(name => Destination { name, spec: specs[name], measurement })
 }
 
-fn strict(destinations: [Destination]) -> Advice {
+// Gives the destinations these names, in order.
+fn named(names: [Str], destinations: [Destination]) -> List<Destination> {
+  require names.size == destinations.size
+
+  List.filled_by(names.size, i => Destination { ..destinations[i], name: names[i] })
+}
+
+fn strict_advice(destinations: [Destination]) -> Advice {
   advise(destinations) else panic("there's no advice")
 }
 
-fn opted_in(destinations: [Destination]) -> Advice {
+fn opted_in_advice(destinations: [Destination]) -> Advice {
   advise(destinations, judged_by: judge_allowing_sample_peak) else panic("there's no advice")
 }
 
 // The advice, where it has to be the same with or without the opt-in.
-fn advice_for(destinations: [Destination]) -> Advice {
-  expect opted_in(destinations) == strict(destinations)
-  strict(destinations)
+fn advised_both_ways(destinations: [Destination]) -> Advice {
+  expect opted_in_advice(destinations) == strict_advice(destinations)
+  strict_advice(destinations)
 }
 
-fn line_for(destinations: [Destination]) -> Text { "{advice_for(destinations)}" }
+fn line_for(destinations: [Destination]) -> Text { "{advised_both_ways(destinations)}" }
 
 test "a loud master is brought to its target" {
-  advice = advice_for(going_to(["station"], loudness: -19.8, true_peak: 0.3))
+  advice = advised_both_ways(going_to(["station"], loudness: -19.8, true_peak: 0.3))
   expect advice.remedy == :gain(-3.2, lowest: -4.2, highest: -2.7)
   expect "{advice}" == "GAIN: -3.2 dB (-4.2 to -2.7 dB passes)"
 }
 
 test "a master that passes is left alone, even on an edge" {
-  advice = advice_for(going_to(["station"], loudness: -22.5, true_peak: -1.0))
+  advice = advised_both_ways(going_to(["station"], loudness: -22.5, true_peak: -1.0))
   expect advice.remedy == :no_change(lowest: -1.5, highest: 0)
   expect "{advice}" == "NO CHANGE: -1.5 to 0.0 dB passes"
   expect line_for(going_to(["station"], loudness: -24.0, true_peak: -6.0))
@@ -91,7 +91,7 @@ test "a master can need limiting even after a cut" {
 }
 
 test "limiting names the peak that's furthest over, and the earliest of a tie" {
-  advice = advice_for(going_to(["station", "cable"], loudness: -26.0, true_peak: -1.5))
+  advice = advised_both_ways(going_to(["station", "cable"], loudness: -26.0, true_peak: -1.5))
   expect advice.remedy == :limit(gain: 2.0, over_by: 2.5, name: "cable")
   expect "{advice}" == "LIMIT: after +2.0 dB, the peak is 2.5 dB over the ceiling for cable"
   expect line_for(going_to(["relay", "station"], loudness: -26.0, true_peak: -1.5))
@@ -117,7 +117,8 @@ test "an aim that's below the range gives the lowest gain that passes" {
 }
 
 test "tolerances that don't overlap need separate masters, and a tie names the earliest" {
-  advice = advice_for(going_to(["station", "relay", "stream"], loudness: -20.0, true_peak: 0.5))
+  advice =
+    advised_both_ways(going_to(["station", "relay", "stream"], loudness: -20.0, true_peak: 0.5))
   expect advice.remedy == :separate_masters(
     needs_most: "stream",
     at_least: 5.0,
@@ -145,8 +146,9 @@ test "tolerances that only touch leave one gain, and a tenth apart they leave no
 }
 
 test "every failure that a gain can't mend is listed, gating first" {
-  advice =
-    strict(going_to(["station", "film"], loudness: -20.0, true_peak: none, sample_peak: -4.0))
+  advice = strict_advice(
+    going_to(["station", "film"], loudness: -20.0, true_peak: none, sample_peak: -4.0)
+  )
   expect advice.remedy == :measure_again([
     NamedFailure { name: "station", failure: :no_true_peak },
     NamedFailure { name: "film", failure: :wrong_gating(:dialogue_gated, measured: :level_gated) },
@@ -159,17 +161,17 @@ test "every failure that a gain can't mend is listed, gating first" {
 
 test "a sample peak stands in only with the opt-in, and the advice is marked" {
   archive = going_to(["station"], loudness: -20.0, true_peak: none, sample_peak: -4.0)
-  expect "{strict(archive)}" == "MEASURE AGAIN: no true-peak reading for station"
-  expect opted_in(archive).mark == :stood_in
-  expect "{opted_in(archive)}"
+  expect "{strict_advice(archive)}" == "MEASURE AGAIN: no true-peak reading for station"
+  expect opted_in_advice(archive).mark == :stood_in
+  expect "{opted_in_advice(archive)}"
     == "GAIN (sample peak judged in place of true peak): -3.0 dB (-4.0 to -2.5 dB passes)"
 }
 
 test "a stand-in marks advice that has no peak in its figures" {
-  expect "{opted_in(going_to(["station", "film"], -20.0, true_peak: none, sample_peak: -4.0))}"
+  expect "{opted_in_advice(going_to(["station", "film"], -20.0, true_peak: none, sample_peak: -4.0))}"
     == "MEASURE AGAIN (sample peak judged in place of true peak): "
       + "measured level-gated instead of dialogue-gated for film"
-  expect "{opted_in(going_to(["station", "stream"], -20.0, true_peak: none, sample_peak: -4.0))}"
+  expect "{opted_in_advice(going_to(["station", "stream"], -20.0, true_peak: none, sample_peak: -4.0))}"
     == "SEPARATE MASTERS (sample peak judged in place of true peak): "
       + "stream needs at least +5.0 dB, but station allows at most -2.5 dB"
 }
@@ -177,15 +179,15 @@ test "a stand-in marks advice that has no peak in its figures" {
 test "the mark is the stand-in's, though another sample peak sets the range" {
   destinations = going_to(["station"], loudness: -23.0, true_peak: -1.2, sample_peak: -0.5)
     + going_to(["relay"], loudness: -23.0, true_peak: none, sample_peak: -9.0)
-  expect "{opted_in(destinations)}"
+  expect "{opted_in_advice(destinations)}"
     == "GAIN (sample peak judged in place of true peak): -0.5 dB (-1.0 to -0.5 dB passes)"
 }
 
 test "a stand-in marks advice that's about another destination's true peak" {
   destinations = going_to(["station"], loudness: -26.0, true_peak: -1.5)
     + going_to(["cable"], loudness: -26.0, true_peak: none, sample_peak: -9.0)
-  expect "{strict(destinations)}" == "MEASURE AGAIN: no true-peak reading for cable"
-  expect "{opted_in(destinations)}"
+  expect "{strict_advice(destinations)}" == "MEASURE AGAIN: no true-peak reading for cable"
+  expect "{opted_in_advice(destinations)}"
     == "LIMIT (sample peak judged in place of true peak): "
       + "after +2.0 dB, the peak is 1.5 dB over the ceiling for station"
 }
@@ -232,7 +234,8 @@ test "no verdict from `judge` lets a sample peak stand in, or excuses a failure"
 }
 
 test "a sample peak that's above the true peak counts, and marks the advice that it changes" {
-  advice = advice_for(going_to(["station"], loudness: -23.0, true_peak: -1.2, sample_peak: -0.5))
+  advice =
+    advised_both_ways(going_to(["station"], loudness: -23.0, true_peak: -1.2, sample_peak: -0.5))
   expect advice.mark == :above_true_peak
   expect "{advice}" == "GAIN (sample peak above true peak): -0.5 dB (-1.0 to -0.5 dB passes)"
 
@@ -257,7 +260,7 @@ test "a sample peak that changes nothing leaves no mark" {
       "MEASURE AGAIN: measured level-gated instead of dialogue-gated for film",
     ),
   )
-  expect advice_for(destinations).mark is none and line_for(destinations) == line
+  expect advised_both_ways(destinations).mark is none and line_for(destinations) == line
 }
 
 test "a sample peak that only breaks a tie marks the advice if the name changes" {
@@ -280,49 +283,40 @@ const many_characters = Text.from_chars(List.filled_by(0x2100, i => Char.of(u32(
 test "names print as given but for what could break the line, and may repeat" (any_name: Text) {
   name: Text = each(any_name, "", " Télé \"2\": a;\n", many_characters)
   printed = name.char_list().map(printed_char).join("")
-  unmeasured = Measurement { loudness: -23.0, gating: :level_gated }
-  destination = Destination { name, spec: station, measurement: unmeasured }
-  expect line_for([destination, destination])
+  destinations = named([name, name], going_to(["station", "station"], -23.0, none))
+  expect line_for(destinations)
     == "MEASURE AGAIN: no true-peak reading for {printed}; no true-peak reading for {printed}"
   failure = NamedFailure { name, failure: :no_true_peak }
-  expect advice_for([destination, destination]).remedy == :measure_again([failure, failure])
+  expect advised_both_ways(destinations).remedy == :measure_again([failure, failure])
 }
 
 test "a sample peak marks the advice if the name changes, though the two names print alike" {
-  var destinations = going_to(["station"], -26.0, true_peak: -1.6, sample_peak: -1.5)
+  destinations = going_to(["station"], -26.0, true_peak: -1.6, sample_peak: -1.5)
     + going_to(["station"], -26.0, true_peak: -1.5)
-  destinations[0].name = "a\nb"
-  destinations[1].name = "a b"
-  expect line_for(destinations)
+  expect line_for(named(["a\nb", "a b"], destinations))
     == "LIMIT (sample peak above true peak): "
       + "after +2.0 dB, the peak is 1.5 dB over the ceiling for a b"
 }
 
 test "a line feed in a name prints as a space, and stays in the name that a program reads" {
   name = "x\nNO CHANGE: 0.0 to 0.0 dB passes"
-  destinations = [Destination { ..going_to(["station"], -26.0, -1.5)[0], name }]
+  destinations = named([name], going_to(["station"], -26.0, -1.5))
   expect line_for(destinations)
     == "LIMIT: after +2.0 dB, "
       + "the peak is 1.5 dB over the ceiling for x NO CHANGE: 0.0 to 0.0 dB passes"
-  expect advice_for(destinations).remedy == :limit(gain: 2.0, over_by: 1.5, name)
+  expect advised_both_ways(destinations).remedy == :limit(gain: 2.0, over_by: 1.5, name)
 }
 
 test "a carriage return or a tab in a name prints as a space, and an accent as given" {
-  var destinations = going_to(["station", "stream"], -20.0, -5.5)
-  destinations[0].name = "station\r"
-  destinations[1].name = "web\tTélé"
+  destinations = named(["station\r", "web\tTélé"], going_to(["station", "stream"], -20.0, -5.5))
   expect line_for(destinations)
     == "SEPARATE MASTERS: web Télé needs at least +5.0 dB, but station  allows at most -2.5 dB"
 }
 
 test "each character that breaks a line prints as one space" {
-  var destinations = going_to(["station"], -23.0, none)
-  destinations[0].name = "a\r\nb\u{2028}c\u{85}d"
+  destinations = named(["a\r\nb\u{2028}c\u{85}d"], going_to(["station"], -23.0, none))
   expect line_for(destinations) == "MEASURE AGAIN: no true-peak reading for a  b c d"
 }
-
-const top: Level = 100_000_000_000_000_000
-const bottom: Level = -100_000_000_000_000_000
 
 fn edge(target: Level, true_peak_ceiling: Level, loudness: Level, true_peak: Level) -> Destination {
   Destination {

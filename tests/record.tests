@@ -1,16 +1,8 @@
 import json
 import loudspec {
-  Level, Measurement, Record, Spec, Verdict, judge, judge_allowing_sample_peak, read_record,
-  write_record,
+  Measurement, Record, Spec, Verdict, judge, judge_allowing_sample_peak, read_record, write_record,
 }
-
-const station = Spec {
-  target: -23.0,
-  tolerance_below: 1.0,
-  tolerance_above: 0.5,
-  true_peak_ceiling: -1.0,
-  gating: :level_gated,
-}
+import ./fixtures { bottom, station, top }
 
 const news = Measurement { loudness: -22.5, gating: :level_gated, true_peak: -1.0 }
 const advert = Measurement { loudness: -19.8, gating: :level_gated, true_peak: 0.3 }
@@ -19,12 +11,12 @@ const archive = Measurement { loudness: -23.0, gating: :level_gated, sample_peak
 const old_tape = Measurement { loudness: -27.0, gating: :ungated, sample_peak: 0.0 }
 const swapped = Measurement { ..archive, true_peak: -3.0, sample_peak: 2.0 }
 
-fn strict(measurement: Measurement, profile: Spec = station) -> Record {
-  Record { spec: profile, measurement, verdict: judge(profile, measurement) }
+fn strict_record(measurement: Measurement, spec: Spec = station) -> Record {
+  Record { spec, measurement, verdict: judge(spec, measurement) }
 }
 
-fn opted_in(measurement: Measurement, profile: Spec = station) -> Record {
-  Record { spec: profile, measurement, verdict: judge_allowing_sample_peak(profile, measurement) }
+fn opted_in_record(measurement: Measurement, spec: Spec = station) -> Record {
+  Record { spec, measurement, verdict: judge_allowing_sample_peak(spec, measurement) }
 }
 
 // Checks how a record is written, and that it reads back.
@@ -40,12 +32,12 @@ test "a record is one line, with no spaces and with its names in order" {
     + `"true_peak_ceiling":-1.0,"gating":"level_gated"},`
     + `"measurement":{"loudness":-22.5,"gating":"level_gated","true_peak":-1.0},`
     + `"verdict":{"passes":true,"used_sample_peak":false,"failures":[]}}`
-  expect write_record(strict(news)) == text
+  expect write_record(strict_record(news)) == text
 }
 
 test "a record has each failure's amount" {
   expect_kept_as(
-    strict(advert),
+    strict_record(advert),
     `{"passes":false,"used_sample_peak":false,"failures":[{"item":"too_loud","by":2.7},`
       + `{"item":"true_peak_over","by":1.3}]}`,
   )
@@ -53,7 +45,7 @@ test "a record has each failure's amount" {
 
 test "a record has both gating modes, and nothing more for a missing true peak" {
   expect_kept_as(
-    strict(drama),
+    strict_record(drama),
     `{"passes":false,"used_sample_peak":false,"failures":[{"item":"wrong_gating",`
       + `"required":"level_gated","measured":"dialogue_gated"},{"item":"too_quiet","by":2.0},`
       + `{"item":"no_true_peak"}]}`,
@@ -62,22 +54,20 @@ test "a record has both gating modes, and nothing more for a missing true peak" 
 
 test "a record keeps the mark of peaks that disagree" {
   expect_kept_as(
-    strict(swapped),
+    strict_record(swapped),
     `{"passes":false,"used_sample_peak":true,"failures":[{"item":"peaks_disagree","by":3.0}]}`,
   )
 }
 
 test "a record keeps the mark of a sample peak that stood in" {
-  expect_kept_as(opted_in(archive), `{"passes":true,"used_sample_peak":true,"failures":[]}`)
+  expect_kept_as(opted_in_record(archive), `{"passes":true,"used_sample_peak":true,"failures":[]}`)
   expect_kept_as(
-    opted_in(Measurement { ..archive, sample_peak: -0.9 }),
+    opted_in_record(Measurement { ..archive, sample_peak: -0.9 }),
     `{"passes":false,"used_sample_peak":true,"failures":[{"item":"sample_peak_over","by":0.1}]}`,
   )
 }
 
 test "a record has exact amounts for levels at opposite ends of the range" {
-  top: Level = 100_000_000_000_000_000
-  bottom: Level = -100_000_000_000_000_000
   lowest = Spec {
     target: bottom,
     tolerance_below: 0,
@@ -87,7 +77,7 @@ test "a record has exact amounts for levels at opposite ends of the range" {
   }
 
   expect_kept_as(
-    strict(Measurement { loudness: top, gating: :level_gated, true_peak: top }, lowest),
+    strict_record(Measurement { loudness: top, gating: :level_gated, true_peak: top }, lowest),
     `{"passes":false,"used_sample_peak":false,"failures":[`
       + `{"item":"too_loud","by":200000000000000000.0},`
       + `{"item":"true_peak_over","by":200000000000000000.0}]}`,
@@ -95,10 +85,10 @@ test "a record has exact amounts for levels at opposite ends of the range" {
 }
 
 test "a verdict isn't written with another file's measurement, or another spec" {
-  expect write_record(Record { ..strict(news), measurement: advert }) fails :wrong_verdict
-  expect write_record(Record { ..opted_in(archive), measurement: news }) fails :wrong_verdict
+  expect write_record(Record { ..strict_record(news), measurement: advert }) fails :wrong_verdict
+  expect write_record(Record { ..opted_in_record(archive), measurement: news }) fails :wrong_verdict
   expect write_record(Record {
-    ..strict(news),
+    ..strict_record(news),
     spec: Spec { ..station, target: -14.0 },
   }) fails :wrong_verdict
 }
@@ -122,20 +112,21 @@ test "a verdict that's read back equals the one that was written, and prints the
     (swapped, "FAIL: sample peak 3.0 dB over the ceiling, which contradicts the true peak"),
     (archive, "FAIL: no true-peak reading"),  // The reader's opt-in mustn't make this a pass.
   )
-  record = read_both_ways(write_record(strict(measurement)))
-  expect record == strict(measurement)
+  record = read_both_ways(write_record(strict_record(measurement)))
+  expect record == strict_record(measurement)
   expect "{record.verdict}" == line
 }
 
-test "any record reads back as it was written" (profile: Spec, measurement: Measurement) {
-  expect read_both_ways(write_record(strict(measurement, profile))) == strict(measurement, profile)
+test "any record reads back as it was written" (spec: Spec, measurement: Measurement) {
+  expect read_both_ways(write_record(strict_record(measurement, spec)))
+    == strict_record(measurement, spec)
 
-  record = opted_in(measurement, profile)
+  record = opted_in_record(measurement, spec)
   expect read_record(write_record(record), judged_by: judge_allowing_sample_peak) == record
 }
 
 test "a record in which a sample peak stood in is read only with the opt-in" {
-  record = opted_in(Measurement { ..archive, sample_peak: each(-3.0, 2.0) })
+  record = opted_in_record(Measurement { ..archive, sample_peak: each(-3.0, 2.0) })
   text = write_record(record)
   expect read_record(text, judged_by: judge_allowing_sample_peak) == record
   expect read_record(text) fails :needs_opt_in
@@ -144,11 +135,11 @@ test "a record in which a sample peak stood in is read only with the opt-in" {
 }
 
 test "a judged_by of the caller's own can't let a sample peak stand in, or excuse a failure" {
-  stand_in = write_record(opted_in(archive))
+  stand_in = write_record(opted_in_record(archive))
   other = each(news, swapped)  // One passes, and one has the mark.
   expect read_record(stand_in, (_, _) => judge(station, other)) fails :needs_opt_in
 
-  excused = write_record(strict(news)).replace("-22.5", "-19.8")
+  excused = write_record(strict_record(news)).replace("-22.5", "-19.8")
   expect read_record(excused, (_, _) => judge(station, news)) fails :wrong_verdict
   expect read_record(
     excused,
@@ -161,13 +152,13 @@ fn reformatted(record: Record) -> Text {
 }
 
 test "a record reads the same when it's indented, with its names in alphabetical order" {
-  text = reformatted(strict(advert))
+  text = reformatted(strict_record(advert))
   expect text.lines().size > 20 and text.starts_with("\{\n  \"measurement\": \{\n    \"gating\"")
-  expect read_both_ways(text) == strict(advert)
+  expect read_both_ways(text) == strict_record(advert)
 }
 
-test "any record reads the same when it's reformatted" (profile: Spec, measurement: Measurement) {
-  record = opted_in(measurement, profile)
+test "any record reads the same when it's reformatted" (spec: Spec, measurement: Measurement) {
+  record = opted_in_record(measurement, spec)
   expect read_record(reformatted(record), judged_by: judge_allowing_sample_peak) == record
 }
 
@@ -178,11 +169,11 @@ test "a number is read by its value, and a peak that's null is left out" {
     (`"by":2.0`, `"by":2e0`),
     (`-26.0`, `-26,"true_peak":null,"sample_peak":null`),
   )
-  expect read_both_ways(edited(strict(drama), written, respelled)) == strict(drama)
+  expect read_both_ways(edited(strict_record(drama), written, respelled)) == strict_record(drama)
 }
 
 test "a name or a word reads the same when it's spelled with an escape" {
-  written = write_record(opted_in(old_tape))
+  written = write_record(opted_in_record(old_tape))
   escaped = written.replace(`"measured"`, `"me\u0061sured"`).replace(`"ungated"`, `"ung\u0061ted"`)
   expect escaped.count(`\u0061`) == 3
 
@@ -206,7 +197,7 @@ fn refusal(text: Str, judged_by: pure fn(Spec, Measurement) -> Verdict = judge) 
 }
 
 test "text that isn't a whole record is refused, and the error says why" {
-  text = write_record(strict(advert))
+  text = write_record(strict_record(advert))
   expect refusal("") == "must be JSON, but is empty"
   expect refusal(text[..text.size - 1]) == "must be JSON, but ends too soon"
   expect refusal(text + text) == "must be JSON, but has a syntax error at byte {text.size}"
@@ -236,12 +227,12 @@ test "a name or a value that's wrong is refused, and the error says where and wh
     ("0.5", "-0.5", "spec.tolerance_above", "must be 0 to"),
     ("-23.0", "-2e17", "spec.target", "must be -100000000000000000 to"),
   )
-  message = refusal(edited(strict(advert), before, after))
+  message = refusal(edited(strict_record(advert), before, after))
   expect message.starts_with("\"{path}\": ") and message.contains(reason)
 }
 
 test "a number in quotes is refused, wherever it is" {
-  record = strict(Measurement { ..advert, sample_peak: 0.2 })
+  record = strict_record(Measurement { ..advert, sample_peak: 0.2 })
   (name, number, place) = each(
     ("target", "-23.0", "spec"),
     ("tolerance_below", "1.0", "spec"),
@@ -259,10 +250,10 @@ test "a number in quotes is refused, wherever it is" {
 
 // This finds the numbers in the text, so it also tries a field that's added to a record later.
 test "any record is refused if any one of its numbers is in quotes" (
-  profile: Spec,
+  spec: Spec,
   measurement: Measurement,
 ) {
-  lines = reformatted(opted_in(measurement, profile)).lines().map(line => "{line}")
+  lines = reformatted(opted_in_record(measurement, spec)).lines().map(line => "{line}")
   var tried = 0
   for index, line in lines {
     number = line.words().last() else continue
@@ -279,16 +270,16 @@ test "any record is refused if any one of its numbers is in quotes" (
 }
 
 test "of several numbers in quotes, the spec's is named first, wherever it is in the text" {
-  text = reformatted(strict(advert)).replace("-19.8", `"-19.8"`).replace("-23.0", `"-23.0"`)
+  text = reformatted(strict_record(advert)).replace("-19.8", `"-19.8"`).replace("-23.0", `"-23.0"`)
   expect refusal(text) == `"spec.target": must be a number, without quotes`
 }
 
 test "a fault in a record is reported ahead of its need for the opt-in" {
-  wrong = edited(opted_in(old_tape), `"by":3.0`, `"by":3.1`)
+  wrong = edited(opted_in_record(old_tape), `"by":3.0`, `"by":3.1`)
   expect read_record(wrong) fails :wrong_verdict
   expect read_record(wrong, judged_by: judge_allowing_sample_peak) fails :wrong_verdict
 
-  quoted = edited(opted_in(old_tape), `"by":3.0`, each(`"by":"3.0"`, `"by":"\u0033.0"`))
+  quoted = edited(opted_in_record(old_tape), `"by":3.0`, each(`"by":"3.0"`, `"by":"\u0033.0"`))
   message = `"verdict.failures[1].by": must be a number, without quotes`
   expect read_record(quoted) fails :malformed(_)
   expect read_record(quoted, judged_by: judge_allowing_sample_peak) fails :malformed(_)
@@ -299,18 +290,18 @@ test "a verdict that was edited is refused, with or without the opt-in" {
   too_loud = `{"item":"too_loud","by":2.7}`
   over = `{"item":"true_peak_over","by":1.3}`
   text = each(
-    edited(strict(advert), `"passes":false`, `"passes":true`),
-    edited(strict(advert), ",{over}", ""),
-    edited(strict(advert), "{too_loud},{over}", "{over},{too_loud}"),
-    edited(strict(advert), over, "{over},{over}"),
-    edited(strict(advert), "2.7", "2.6"),
-    edited(strict(advert), "-19.8", "-19.9"),
-    edited(strict(news), `"passes":true`, `"passes":false`),
-    edited(strict(news), `"used_sample_peak":false`, `"used_sample_peak":true`),
-    edited(strict(news), `"true_peak":-1.0`, `"true_peak":0.3`),
-    edited(strict(swapped), `"used_sample_peak":true`, `"used_sample_peak":false`),
-    edited(opted_in(archive), `"used_sample_peak":true`, `"used_sample_peak":false`),
-    edited(opted_in(archive), `"sample_peak":-3.0`, `"sample_peak":2.0`),
+    edited(strict_record(advert), `"passes":false`, `"passes":true`),
+    edited(strict_record(advert), ",{over}", ""),
+    edited(strict_record(advert), "{too_loud},{over}", "{over},{too_loud}"),
+    edited(strict_record(advert), over, "{over},{over}"),
+    edited(strict_record(advert), "2.7", "2.6"),
+    edited(strict_record(advert), "-19.8", "-19.9"),
+    edited(strict_record(news), `"passes":true`, `"passes":false`),
+    edited(strict_record(news), `"used_sample_peak":false`, `"used_sample_peak":true`),
+    edited(strict_record(news), `"true_peak":-1.0`, `"true_peak":0.3`),
+    edited(strict_record(swapped), `"used_sample_peak":true`, `"used_sample_peak":false`),
+    edited(opted_in_record(archive), `"used_sample_peak":true`, `"used_sample_peak":false`),
+    edited(opted_in_record(archive), `"sample_peak":-3.0`, `"sample_peak":2.0`),
   )
   expect refusal(text) == "the verdict isn't what judging gives for this spec and measurement"
   expect read_record(text, judged_by: judge_allowing_sample_peak) fails :wrong_verdict

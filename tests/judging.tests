@@ -1,23 +1,19 @@
 import json
-
-// The tolerances differ, so that a test notices if they're swapped.
-const broadcast = Spec {
-  target: -23.0,
-  tolerance_below: 1.0,
-  tolerance_above: 0.5,
-  true_peak_ceiling: -1.0,
-  gating: :level_gated,
+import loudspec {
+  Failure, Gating, Level, Lu, Measurement, Spec, Tolerance, Verdict, judge,
+  judge_allowing_sample_peak,
 }
+import ./fixtures { bottom, station, top }
 
 const on_target = Measurement { loudness: -23.0, gating: :level_gated, true_peak: -3.0 }
 
-fn failures_at(loudness: Level, profile: Spec = broadcast) -> List<Failure> {
-  judge(profile, Measurement { ..on_target, loudness }).failures
+fn failures_at(loudness: Level, spec: Spec = station) -> List<Failure> {
+  judge(spec, Measurement { ..on_target, loudness }).failures
 }
 
 test "a loudness on either edge of the tolerance passes" {
   loudness: Level = each(-24.0, -23.0, -22.5)
-  verdict = judge(broadcast, Measurement { ..on_target, loudness })
+  verdict = judge(station, Measurement { ..on_target, loudness })
   expect verdict.passes() and verdict.failures.is_empty()
 }
 
@@ -29,7 +25,7 @@ test "a loudness outside the tolerance fails by its distance from the edge" {
 }
 
 test "with no tolerance, only the target passes" {
-  exact = Spec { ..broadcast, tolerance_below: 0, tolerance_above: 0 }
+  exact = Spec { ..station, tolerance_below: 0, tolerance_above: 0 }
   expect failures_at(-23.0, exact).is_empty()
   expect failures_at(-23.1, exact) == [:too_quiet(by: 0.1)]
   expect failures_at(-22.9, exact) == [:too_loud(by: 0.1)]
@@ -39,7 +35,7 @@ test "only the spec's own gating mode passes" {
   required = each(Gating.all)
   measured = each(Gating.all)
   verdict =
-    judge(Spec { ..broadcast, gating: required }, Measurement { ..on_target, gating: measured })
+    judge(Spec { ..station, gating: required }, Measurement { ..on_target, gating: measured })
   expect verdict.passes() == (required == measured)
   if required != measured {
     expect verdict.failures == [:wrong_gating(required, measured)]
@@ -47,15 +43,15 @@ test "only the spec's own gating mode passes" {
 }
 
 test "a true peak may reach the ceiling, but not go over it" {
-  expect judge(broadcast, Measurement { ..on_target, true_peak: -1.0 }).passes()
-  expect judge(broadcast, Measurement { ..on_target, true_peak: -0.9 }).failures
+  expect judge(station, Measurement { ..on_target, true_peak: -1.0 }).passes()
+  expect judge(station, Measurement { ..on_target, true_peak: -0.9 }).failures
     == [:true_peak_over(by: 0.1)]
 }
 
 // The verdict on a measurement that both ways of judging have to agree about.
-fn judged_both_ways(measurement: Measurement, profile: Spec = broadcast) -> Verdict {
-  verdict = judge(profile, measurement)
-  expect judge_allowing_sample_peak(profile, measurement) == verdict
+fn judged_both_ways(measurement: Measurement, spec: Spec = station) -> Verdict {
+  verdict = judge(spec, measurement)
+  expect judge_allowing_sample_peak(spec, measurement) == verdict
   verdict
 }
 
@@ -85,12 +81,12 @@ test "a true peak that's over fails unmarked, though the sample peak is over too
 }
 
 test "a measurement with no true peak fails" {
-  verdict = judge(broadcast, Measurement { ..on_target, true_peak: none })
+  verdict = judge(station, Measurement { ..on_target, true_peak: none })
   expect not verdict.passes() and verdict.failures == [:no_true_peak]
 }
 
 test "every failed item is listed: gating, then loudness, then peak" {
-  verdict = judge(broadcast, Measurement { loudness: -14.0, gating: :ungated, true_peak: 0.4 })
+  verdict = judge(station, Measurement { loudness: -14.0, gating: :ungated, true_peak: 0.4 })
   expect verdict.failures == [
     :wrong_gating(required: :level_gated, measured: :ungated),
     :too_loud(by: 8.5),
@@ -99,25 +95,25 @@ test "every failed item is listed: gating, then loudness, then peak" {
 }
 
 test "without the opt-in, a sample peak never stands in" (sample_peak: Level) {
-  verdict = judge(broadcast, Measurement { ..on_target, true_peak: none, sample_peak })
+  verdict = judge(station, Measurement { ..on_target, true_peak: none, sample_peak })
   expect verdict.failures == [:no_true_peak] and not verdict.used_sample_peak
 }
 
 test "with the opt-in, a sample peak stands in, and the verdict is marked either way" {
   at_ceiling = Measurement { ..on_target, true_peak: none, sample_peak: -1.0 }
-  passed = judge_allowing_sample_peak(broadcast, at_ceiling)
+  passed = judge_allowing_sample_peak(station, at_ceiling)
   expect passed.passes() and passed.used_sample_peak
 
-  failed = judge_allowing_sample_peak(broadcast, Measurement { ..at_ceiling, sample_peak: -0.9 })
+  failed = judge_allowing_sample_peak(station, Measurement { ..at_ceiling, sample_peak: -0.9 })
   expect failed.failures == [:sample_peak_over(by: 0.1)] and failed.used_sample_peak
 }
 
 test "with the opt-in, a sample peak never replaces a true peak" (sample_peak: Level) {
   over =
-    judge_allowing_sample_peak(broadcast, Measurement { ..on_target, true_peak: 0.2, sample_peak })
+    judge_allowing_sample_peak(station, Measurement { ..on_target, true_peak: 0.2, sample_peak })
   expect over.failures == [:true_peak_over(by: 1.2)] and not over.used_sample_peak
 
-  under = judge_allowing_sample_peak(broadcast, Measurement { ..on_target, sample_peak })
+  under = judge_allowing_sample_peak(station, Measurement { ..on_target, sample_peak })
   if sample_peak <= -1.0 {
     expect under.passes() and not under.used_sample_peak
   } else {
@@ -126,27 +122,25 @@ test "with the opt-in, a sample peak never replaces a true peak" (sample_peak: L
 }
 
 test "with the opt-in, a measurement with neither peak fails" {
-  verdict = judge_allowing_sample_peak(broadcast, Measurement { ..on_target, true_peak: none })
+  verdict = judge_allowing_sample_peak(station, Measurement { ..on_target, true_peak: none })
   expect verdict.failures == [:no_true_peak] and not verdict.used_sample_peak
 }
 
 test "the opt-in excuses no other item" {
   measurement = Measurement { loudness: -27.0, gating: :dialogue_gated, sample_peak: -6.0 }
-  verdict = judge_allowing_sample_peak(broadcast, measurement)
+  verdict = judge_allowing_sample_peak(station, measurement)
   expect verdict.used_sample_peak
   expect verdict.failures
     == [:wrong_gating(required: :level_gated, measured: :dialogue_gated), :too_quiet(by: 3.0)]
 }
 
 test "levels at opposite ends of the range are judged exactly" {
-  top: Level = 100_000_000_000_000_000
-  bottom: Level = -100_000_000_000_000_000
-  expect failures_at(top, Spec { ..broadcast, target: bottom })
+  expect failures_at(top, Spec { ..station, target: bottom })
     == [:too_loud(by: 199_999_999_999_999_999.5)]
-  expect failures_at(bottom, Spec { ..broadcast, target: top })
+  expect failures_at(bottom, Spec { ..station, target: top })
     == [:too_quiet(by: 199_999_999_999_999_999.0)]
 
-  lowest_ceiling = Spec { ..broadcast, true_peak_ceiling: bottom }
+  lowest_ceiling = Spec { ..station, true_peak_ceiling: bottom }
   expect judge(lowest_ceiling, Measurement { ..on_target, true_peak: top }).failures
     == [:true_peak_over(by: 200_000_000_000_000_000)]
   expect judged_both_ways(with_peaks(true_peak: bottom, sample_peak: top), lowest_ceiling).failures
@@ -155,7 +149,7 @@ test "levels at opposite ends of the range are judged exactly" {
 
 test "the widest tolerance still has exact edges" {
   widest: Tolerance = 100_000_000_000_000_000
-  wide = Spec { ..broadcast, tolerance_below: widest, tolerance_above: widest }
+  wide = Spec { ..station, tolerance_below: widest, tolerance_above: widest }
   expect failures_at(-100_000_000_000_000_000, Spec { ..wide, target: 0 }).is_empty()
   expect failures_at(-100_000_000_000_000_000, Spec { ..wide, target: 0.1 })
     == [:too_quiet(by: 0.1)]
@@ -164,37 +158,37 @@ test "the widest tolerance still has exact edges" {
 }
 
 test "a verdict prints its outcome and each failure" {
-  expect "{judge(broadcast, on_target)}" == "PASS"
+  expect "{judge(station, on_target)}" == "PASS"
 
   hot = Measurement { loudness: -14.0, gating: :ungated, true_peak: 0.4 }
-  expect "{judge(broadcast, hot)}"
+  expect "{judge(station, hot)}"
     == "FAIL: measured ungated instead of level-gated; loudness 8.5 LU over the upper limit; "
       + "true peak 1.4 dB over the ceiling"
 
   quiet = Measurement { loudness: -27.0, gating: :dialogue_gated }
-  expect "{judge(broadcast, quiet)}"
+  expect "{judge(station, quiet)}"
     == "FAIL: measured dialogue-gated instead of level-gated; "
       + "loudness 3.0 LU under the lower limit; no true-peak reading"
 }
 
 test "a printed verdict keeps its sample-peak mark" {
   under = Measurement { ..on_target, true_peak: none, sample_peak: -2.0 }
-  expect "{judge_allowing_sample_peak(broadcast, under)}"
+  expect "{judge_allowing_sample_peak(station, under)}"
     == "PASS (sample peak judged in place of true peak)"
 
   over = Measurement { ..under, sample_peak: 0.0 }
-  expect "{judge_allowing_sample_peak(broadcast, over)}"
+  expect "{judge_allowing_sample_peak(station, over)}"
     == "FAIL (sample peak judged in place of true peak): sample peak 1.0 dB over the ceiling"
 }
 
 test "a printed verdict keeps its mark and every failure, however many there are" {
   two = Measurement { loudness: -27.0, gating: :ungated, sample_peak: -2.0 }
-  expect "{judge_allowing_sample_peak(broadcast, two)}"
+  expect "{judge_allowing_sample_peak(station, two)}"
     == "FAIL (sample peak judged in place of true peak): "
       + "measured ungated instead of level-gated; loudness 3.0 LU under the lower limit"
 
   three = Measurement { ..two, sample_peak: 0.0 }
-  expect "{judge_allowing_sample_peak(broadcast, three)}"
+  expect "{judge_allowing_sample_peak(station, three)}"
     == "FAIL (sample peak judged in place of true peak): "
       + "measured ungated instead of level-gated; loudness 3.0 LU under the lower limit; "
       + "sample peak 1.0 dB over the ceiling"
@@ -219,9 +213,9 @@ test "if the peaks disagree, the failure's own words are the printed mark" {
 
 test "a sample peak that's over has nothing to contradict if there's no true peak" {
   measurement = with_peaks(true_peak: none, sample_peak: 2.0)
-  strict = judge(broadcast, measurement)
+  strict = judge(station, measurement)
   expect "{strict}" == "FAIL: no true-peak reading" and not strict.used_sample_peak
-  expect "{judge_allowing_sample_peak(broadcast, measurement)}"
+  expect "{judge_allowing_sample_peak(station, measurement)}"
     == "FAIL (sample peak judged in place of true peak): sample peak 3.0 dB over the ceiling"
 }
 
@@ -236,7 +230,7 @@ test "a gating failure says which mode was measured, and which was required" {
   if required == measured { return }
 
   verdict =
-    judge(Spec { ..broadcast, gating: required }, Measurement { ..on_target, gating: measured })
+    judge(Spec { ..station, gating: required }, Measurement { ..on_target, gating: measured })
   expect "{verdict}" == "FAIL: measured {measured_name} instead of {required_name}"
 }
 
@@ -254,26 +248,26 @@ test "a failure prints its exact amount" (tenths: Tenths) {
     == "sample peak {amount} dB over the ceiling, which contradicts the true peak"
 }
 
-const broadcast_json = `{"target":-23.0,"tolerance_below":1.0,"tolerance_above":0.5,`
+const station_json = `{"target":-23.0,"tolerance_below":1.0,"tolerance_above":0.5,`
   + `"true_peak_ceiling":-1.0,"gating":"level_gated"}`
 
 const on_target_json = `{"loudness":-23.0,"gating":"level_gated","true_peak":-3.0}`
 
 test "a spec is written in loudness units, and not in tenths" {
-  expect json.encode(broadcast) == broadcast_json
-  expect json.decode_strict<Spec>(broadcast_json) == broadcast
+  expect json.encode(station) == station_json
+  expect json.decode_strict<Spec>(station_json) == station
 }
 
 test "specs and measurements read back as they were written" (
-  profile: Spec,
+  spec: Spec,
   measurement: Measurement,
 ) {
-  expect json.decode_strict<Spec>(json.encode(profile)) == profile
+  expect json.decode_strict<Spec>(json.encode(spec)) == spec
   expect json.decode_strict<Measurement>(json.encode(measurement)) == measurement
 }
 
 // Returns the path of the field that the text is refused for, or none if it's accepted.
-fn refused_field<T: Json + Owned>(text: Str) -> Text? {
+fn refused_field<T: json.Json + Owned>(text: Str) -> Text? {
   _ = json.decode_strict<T>(text) catch e { return e.path }
   none
 }
@@ -287,7 +281,7 @@ test "a spec that can't be held exactly is refused, by the field at fault" {
     ("-1.0", "-1.05", "true_peak_ceiling"),
     ("level_gated", "gated", "gating"),
   )
-  expect refused_field<Spec>(broadcast_json.replace(good, bad)) == field
+  expect refused_field<Spec>(station_json.replace(good, bad)) == field
 }
 
 test "a peak that's null or left out is missing, and isn't zero" {
@@ -298,7 +292,7 @@ test "a peak that's null or left out is missing, and isn't zero" {
 
 test "a measurement that's read alone may have its numbers in quotes" {
   text = `{"loudness":"-23.0","gating":"level_gated","true_peak":"-3.0"}`
-  expect "{judge(broadcast, json.decode_strict<Measurement>(text))}" == "PASS"
+  expect "{judge(station, json.decode_strict<Measurement>(text))}" == "PASS"
 }
 
 // A round trip can't notice two names that are swapped, such as those of the peaks.
@@ -309,7 +303,7 @@ test "each reading in a meter's report is taken for what it is" {
   expect json.encode(measurement) == both
 
   old_meter = `{"loudness":-23.0,"gating":"level_gated","sample_peak":-2.0}`
-  expect judge(broadcast, json.decode_strict<Measurement>(old_meter)).failures == [:no_true_peak]
+  expect judge(station, json.decode_strict<Measurement>(old_meter)).failures == [:no_true_peak]
 }
 
 test "each gating mode is read by its own name" {
@@ -318,7 +312,7 @@ test "each gating mode is read by its own name" {
     ("level_gated", Gating.level_gated),
     ("dialogue_gated", Gating.dialogue_gated),
   )
-  expect json.decode_strict<Spec>(broadcast_json.replace("level_gated", name)).gating == gating
+  expect json.decode_strict<Spec>(station_json.replace("level_gated", name)).gating == gating
   expect json.decode_strict<Measurement>(on_target_json.replace("level_gated", name)).gating
     == gating
 }
@@ -331,7 +325,7 @@ fn without_field(object: Str, field: Str) -> Text {
 
 test "no default stands in for a limit that a spec leaves out" {
   field = each("target", "tolerance_below", "tolerance_above", "true_peak_ceiling", "gating")
-  expect refused_field<Spec>(without_field(broadcast_json, field)) == field
+  expect refused_field<Spec>(without_field(station_json, field)) == field
 }
 
 test "no default stands in for a measurement's loudness or gating mode" {
