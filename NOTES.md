@@ -21,8 +21,14 @@ None.
 
 ## Other rules
 - No named profiles ship with the package. Callers write their own specs.
+- A sample peak that's above the true peak, but not over the ceiling, changes nothing in a verdict, since meters differ by a tenth or so. A true peak that's over fails unmarked, whatever the sample peak is.
+- Each destination has a gain that would hit its target. Advice aims halfway between the lowest and highest of those, or at the tenth below, and advises the passing gain that's nearest.
+- Advice for separate masters goes by loudness alone. Advice to measure again lists its failures in the destinations' order, gating first. Where destinations tie, the earliest is named.
+- Names may hold anything, and may repeat. Each control character in one (U+0000 to U+001F and U+007F to U+009F), and each U+2028 or U+2029, prints as one space, and every other character as given.
+- Printed advice begins with its kind, which is `MEASURE AGAIN`, `SEPARATE MASTERS`, `LIMIT`, `NO CHANGE` or `GAIN`. Any mark comes next, before the first colon, as `(sample peak judged in place of true peak)` or `(sample peak above true peak)`.
 - Advice's figures are exact for all levels and tolerances, even where a moved reading would be beyond the range of levels.
 - Advice knows a destination only by its name. So if a sample peak only changes which of two destinations with one name is named, the advice isn't marked.
+- A record's failures are in the verdict's order. Each has its case's name as its `item`, and then its values by name. Either peak may be left out of the measurement.
 - A record whose verdict is wrong for its spec and measurement isn't readable in any form. So a ticket that changes how files are judged has to say what becomes of the records from before.
 - A number in quotes is refused anywhere in a record, but accepted in a spec or a measurement that's read alone.
 - A record's numbers are read by their exact value, so `2`, `2.00` and `2e0` all do for `2.0`. A name that appears twice in one object is refused.

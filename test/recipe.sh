@@ -3,11 +3,7 @@
 set -e
 . test/support/scratch.sh
 
-# The recipe is the block of code that calls from_float.
-awk '
-  /^```/ { if (is_code && block ~ /from_float/) printf "%s", block; is_code = !is_code; block = ""; next }
-  { block = block $0 "\n" }
-' "$package/README.md" > recipe
+readme_code from_float > recipe
 { cat recipe; printf '\nfn main() {}\n'; } > src/main.stet
 cp "$package/test/support/recipe.tests.in" src/main.tests
 stet test

@@ -23,6 +23,16 @@ cp "$package/package.stet" .
 stet add "$package" audio/loudspec
 cp package.stet bare_settings
 
+# Prints README.md's first fenced block that contains $1, or the one that's $2 blocks after it.
+readme_code() {
+  awk -v wanted="$1" -v offset="${2:-0}" '
+    /^```/ { is_code = !is_code; count += is_code; next }
+    is_code { blocks[count] = blocks[count] $0 "\n" }
+    is_code && !found && index($0, wanted) { found = count }
+    END { if (!found) exit 1; printf "%s", blocks[found + offset] }
+  ' "$package/README.md"
+}
+
 # Gives package.stet the lines $1, in place of any that an earlier call gave it.
 use_settings() {
   printf '\n%s\n' "$1" | cat bare_settings - > package.stet
